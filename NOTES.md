@@ -1,0 +1,27 @@
+# Notes
+
+## Open questions
+SPEC.md leaves these open. Each is followed by what the program does until the owner says otherwise.
+
+- **What does a field book look like?** No format is given. A book is a text file with a table for
+  each route, and the official heights are in a file of their own, which the user edits.
+- **What is the tolerance?** It's k mm times the square root of the route's length in km. A route
+  may state its k, which is otherwise 12. An error exactly at the limit is within tolerance.
+- **Does a route outside tolerance get new heights itself?** Yes, so that its crest points are still
+  compared with their design heights. Each of its rows is flagged.
+- **What happens to a survey that depends on such a route?** It keeps the heights that it had, even
+  if its other end is a revised mark. Each of its rows says so, and it supplies no heights either.
+- **Which survey counts if several measured the same point?** The program doesn't guess. A route
+  that starts or ends there has to name the route that it takes the height from.
+- **May a route pass through an official mark?** No, since that mark would have two heights. The
+  route has to end there, and another start.
+
+## Rules that must always hold
+1. My raw readings and remarks never change.
+2. The corrections along a route cancel its closing error exactly, in tenths of a millimeter, so the
+   route ends on the known height.
+3. Each stretch of a route takes a share of the closing error in proportion to its distance.
+4. A route outside tolerance is flagged, and no other survey gets a new height from it.
+5. A survey that starts or ends on a recalculated point uses that point's new height.
+6. Every crest point below its design height has a note, and no other point has one.
+7. A mistake in my files changes no book, and a crash never leaves half a book.
