@@ -1,0 +1,54 @@
+// The numbers in a field book. All of them are whole counts of a small unit, so sums are exact.
+
+// A height, or a difference of heights, in tenths of a millimeter.
+pub type Tenths = Int
+
+// The ranges below are far beyond any survey. They only keep the arithmetic from overflowing.
+
+// A staff reading, an official height or a design height, in tenths of a millimeter.
+pub type Level = Int where -1_000_000_000 <= it <= 1_000_000_000
+
+// A height or a correction that an earlier run wrote, which may be the sum of many Levels.
+pub type Written = Int where -1_000_000_000_000_000_000 <= it <= 1_000_000_000_000_000_000
+
+// The distance between two neighboring points, in millimeters.
+pub type Distance = Int where 1 <= it <= 100_000_000
+
+// The closing error that's allowed over one kilometer, in tenths of a millimeter.
+pub type Tolerance = Int where 0 <= it <= 10_000
+
+type OnePlace = Decimal(1)
+type ThreePlaces = Decimal(3)
+type FourPlaces = Decimal(4)
+
+// Decimal's reader also takes an exponent, but in a field book "1e3" is a slip of the finger.
+fn is_plain_number(text: Str) -> Bool {
+  text.bytes.all(byte => byte is '0'..='9' | '.' | '+' | '-')
+}
+
+// None of these readers rounds: a number that's finer than its unit is refused.
+pub fn read_meters(text: Str) -> Tenths? {
+  if is_plain_number(text) { FourPlaces.read(text)?.units } else { none }
+}
+
+pub fn read_millimeters(text: Str) -> Tenths? {
+  if is_plain_number(text) { OnePlace.read(text)?.units } else { none }
+}
+
+pub fn read_level(text: Str) -> Level? { Level.of(try read_meters(text)) }
+
+pub fn read_tolerance(text: Str) -> Tolerance? { Tolerance.of(try read_millimeters(text)) }
+
+pub fn read_distance(text: Str) -> Distance? {
+  if not is_plain_number(text) { return none }
+  meters = try ThreePlaces.read(text)
+  Distance.of(meters.units)
+}
+
+pub fn meters(amount: Tenths) -> Text { FourPlaces.units(amount).text() }
+
+pub fn millimeters(amount: Tenths) -> Text { OnePlace.units(amount).text() }
+
+pub fn signed_millimeters(amount: Tenths) -> Text {
+  if amount > 0 { "+{millimeters(amount)}" } else { millimeters(amount) }
+}
