@@ -17,6 +17,13 @@ pub type Distance = Int where 1 <= it <= 100_000_000
 // The closing error that's allowed over one kilometer, in tenths of a millimeter.
 pub type Tolerance = Int where 0 <= it <= 10_000
 
+// How messages describe the numbers that the readers below accept.
+pub const level_form = "a number of meters such as 1.523, with up to 4 decimals, within 100 km of 0"
+pub const distance_form = "a number of meters such as 60.5, from 0.001 to 100000"
+
+pub const tolerance_form =
+  "a number of millimeters such as 2.5, with up to 1 decimal, from 0 to 1000"
+
 type OnePlace = Decimal(1)
 type ThreePlaces = Decimal(3)
 type FourPlaces = Decimal(4)

@@ -1,0 +1,27 @@
+fn mistake_in(contents: [u8]) -> Text {
+  _ = parse(contents) catch mistake { return "{mistake}" }
+  "none"
+}
+
+test "marks are read around remarks, whatever their line ends and encoding" {
+  contents = concat([
+    "\u{feff}# Official heights\r\n\r\nBM 1 | 2.345\r\n  # old | 9\nBrücke|-0.5 | caf",
+    [0xe9],
+    " | bolt",
+  ])
+  expect parse(contents) == Map.of_pairs([("BM 1", 23_450), ("Brücke", -5_000)])
+}
+
+test "a mistake is reported with its line" {
+  expect mistake_in("A | 1\n\nA | 1") == "marks.txt:3: the mark A is listed twice"
+  expect mistake_in("A 1") == "marks.txt:1: expected a mark's name, a | and its height"
+  expect mistake_in(" | 1") == "marks.txt:1: a name is missing"
+  expect mistake_in(each("A@b | 1", "A\u{1b}b | 1")).contains("a name can't contain")
+  expect mistake_in("A | 1,5").starts_with("marks.txt:1: the height \"1,5\" isn't a number")
+  expect mistake_in(concat([[0xe9], " | 1"])).contains("has to be UTF-8")
+}
+
+test "a line can't hide in a remark" {
+  expect mistake_in("# heights\rA | 1\r").contains("not CR alone")
+  expect mistake_in("#3 | 1").contains("a name can't start with #")
+}
