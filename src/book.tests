@@ -1,0 +1,90 @@
+import tasks
+import ./samples { heading, route }
+
+fn mistake_in(contents: Str) -> Text {
+  _ = parse("b", contents) catch mistake { return "{mistake}" }
+  "none"
+}
+
+fn mistake_in_rows(rows: [Text]) -> Text { mistake_in(route("r", rows)) }
+
+const two_routes = """
+  # North dike
+  route crest tolerance 2.5
+  point | back  | fore  | distance | design | corr mm | height | note | remark
+  A     | 1.523 |       |          |        |         |        |      | bolt | rusty
+  # Rain from here on.
+
+  C 1   | 0.812 | 0.411 | 50       | 3.5    | -0.2    | 3.4568 |      |
+  B     |       | -0.9  | 150.25   |        |         |        |      |
+  route spur
+  point|back|fore|distance|design|corr mm|height|note|
+  C 1 @ crest|1|||||||
+  A||2|10|||||
+  """
+
+test "a book's routes are read around its remarks" {
+  routes = parse("b", two_routes)
+  [crest, spur] = routes else panic("expected two routes")
+  expect (crest.name, crest.tolerance, crest.heading_line) == ("crest", 25, 3)
+  expect crest.legs == [
+    Leg { back: 15_230, fore: 4_110, distance: 50_000 },
+    Leg { back: 8_120, fore: -9_000, distance: 150_250 },
+  ]
+  expect crest.points[1] == Point {
+    place: Place { file: "b", line: 7 },
+    name: "C 1",
+    source_route: none,
+    design: 35_000,
+    old_correction: -2,
+    old_height: 34_568,
+  }
+
+  expect spur.tolerance == 120
+  expect spur.start().name == "C 1" and spur.start().source_route == "crest"
+  expect spur.end().name == "A"
+}
+
+test "a book may have no routes yet" { expect parse("b", each("", "# planned\n")).is_empty() }
+
+test "a mistake in a book's outline is reported with its line" {
+  expect mistake_in(heading) == "b:1: a line \"route NAME\" has to come before a table"
+  expect mistake_in(each("rain", "route", "route a b", "route a tolerence 3"))
+    .starts_with("b:1: expected \"route NAME\"")
+  expect mistake_in("route a tolerance -1").starts_with("b:1: the tolerance \"-1\" isn't")
+  expect mistake_in("route a") == "b:1: the route a has no table"
+  expect mistake_in("route a\n{heading.replace("back|fore", "fore|back")}")
+    .starts_with("b:2: expected the heading")
+  expect mistake_in("route a\n{heading.replace("|remark", "")}")
+    .starts_with("b:2: expected the heading")
+  expect mistake_in("route a\n{heading}\nA|1||||||").starts_with("b:3: a row needs 8 bars")
+  expect mistake_in_rows(["A|1"]) == "b:1: the route r needs at least two points"
+}
+
+test "a mistake in a row is reported with its line" {
+  expect mistake_in_rows(["A", "B||1|5"]) == "b:3: the back reading is missing"
+  expect mistake_in_rows(["A|1", "B|||5"]) == "b:4: the fore reading is missing"
+  expect mistake_in_rows(["A|1", "B||1"]) == "b:4: the distance is missing"
+  expect mistake_in_rows(["A|1", "B||1|0"]).starts_with("b:4: the distance \"0\" isn't")
+  expect mistake_in_rows(["A|1", "B||1|5|high"]).starts_with("b:4: the design height \"high\"")
+  expect mistake_in_rows([each("A|1|1", "A|1||5"), "B||1|5"]).starts_with("b:3: a route's first")
+  expect mistake_in_rows(["A|1", "B|1|1|5"]) == "b:4: a route's last point has no back reading"
+  expect mistake_in_rows([each("|1", "A@|1", "@r|1"), "B||1|5"]) == "b:3: a name is missing"
+  expect mistake_in_rows(["A|1", "P@r|1|1|5", "B||1|5"]).starts_with("b:4: only a route's first")
+}
+
+test "what was written in the wrong column is refused" {
+  expect mistake_in_rows(["A|1", "B||1|5||3.5"])
+    == "b:4: \"3.5\" would be overwritten in the corr mm column; move it or remove it"
+  expect mistake_in_rows(["A|1", "B||1|5|||muddy"]).contains("overwritten in the height column")
+}
+
+test "a damaged book is read or refused" (position: u16, new_byte: u8?) {
+  var contents = copy two_routes.bytes
+  index = Int(position) % contents.size
+  if new_byte is some(byte) { contents[index] = byte } else { contents.truncate(index) }
+  _ = tasks.isolated(
+    limits: tasks.Limits { cpu: :total(1s), memory: 1 << 28 },
+    () => parse("b", contents).size catch text_file.Mistake(_) { 0 },
+  )
+}
