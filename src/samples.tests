@@ -8,3 +8,14 @@ pub fn route(title: Str, rows: [Text]) -> Text {
   for row in rows { text.add("{row}{"|".repeat(max(8 - row.count("|"), 0))}\n") }
   text
 }
+
+// A route over flat ground, with 50 m between its points.
+pub fn flat_route(title: Str, points: [Text]) -> Text {
+  var rows = List<Text>()
+  for at, point in points {
+    back = if at + 1 < points.size { "1.5" } else { "" }
+    rows.push(if at == 0 { "{point}|{back}" } else { "{point}|{back}|1.5|50" })
+  }
+
+  route(title, rows)
+}

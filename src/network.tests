@@ -1,0 +1,52 @@
+import ./samples { flat_route }
+
+fn link_book(routes: [Text]) -> List<Survey> {
+  link(marks.parse("A | 1\nB | 2"), book.parse("b", routes.join("")))
+}
+
+fn mistakes_in(routes: [Text]) -> List<Text> {
+  _ = link_book(routes) catch Mistakes(found) { return found.all.map(mistake => "{mistake}") }
+  []
+}
+
+fn at(route: Size, point: Size) -> Anchor { :surveyed(PointId { route, point }) }
+
+test "a route comes after those that it takes heights from" {
+  surveys = link_book([
+    flat_route("third", ["R", "P"]),
+    flat_route("first", ["A", "P", "Q", "B"]),
+    flat_route("second", ["Q", "R", "Q"]),
+  ])
+  expect surveys.map(survey => survey.route.name) == ["first", "second", "third"]
+  expect surveys.map(survey => (survey.start, survey.end))
+    == [(:mark(10_000), :mark(20_000)), (at(0, 2), at(0, 2)), (at(1, 1), at(0, 1))]
+}
+
+test "a point may be measured twice, but a route that uses it has to choose" {
+  twice = flat_route("spring", ["A", "P", "B"]) + flat_route("fall", ["A", "T", "P", "B"])
+  expect mistakes_in([twice]).is_empty()
+  expect link_book([twice, flat_route("spur", ["P @ fall", "B"])])[2].start == at(1, 2)
+  expect mistakes_in([twice, flat_route("spur", ["P", "B"])])
+    == ["b:14: both spring and fall measure P; choose one, as in \"P @ spring\""]
+  expect mistakes_in([flat_route("out", ["A", "P", "P", "A"]), flat_route("spur", ["P@out", "B"])])
+    == ["b:9: the route out has more than one point P, so they need different names"]
+}
+
+test "every name that's wrong is reported" {
+  expect mistakes_in([flat_route("r", ["X", "B", "A @ r"]), flat_route("r", ["A", "B"])]) == [
+    "b:4: B is an official mark, so end the route here and start another",
+    "b:6: there's already a route r, at b:1",
+    "b:3: X is neither in marks.txt nor between the ends of any route",
+    "b:5: there's no route r with a point A between its ends",
+  ]
+}
+
+test "routes can't take their heights from each other" {
+  expect mistakes_in([flat_route("r", ["A", "P", "P"])])
+    == ["b:1: the route r depends on its own heights: r -> r"]
+  expect mistakes_in([
+    flat_route("r", ["A", "P", "Q"]),
+    flat_route("s", ["R", "Q", "B"]),
+    flat_route("t", ["P", "R", "B"]),
+  ]) == ["b:1: the route r depends on its own heights: r -> s -> t -> r"]
+}
