@@ -1,5 +1,6 @@
 // Reads a field book. README.md describes the format.
 import ./leveling { Leg, Legs }
+import ./notes
 import ./text_file { Line, Place }
 import ./units { Level, Tolerance, Written }
 
@@ -146,6 +147,8 @@ fn parse_point(row: Row, is_end: Bool) -> Point {
 
     text_file.check_name(row.place, route.trim())
   }
+
+  if not notes.is_generated(row.note) { fail misplaced(row.place, "note", row.note) }
 
   Point {
     place: row.place,

@@ -77,6 +77,7 @@ test "what was written in the wrong column is refused" {
   expect mistake_in_rows(["A|1", "B||1|5||3.5"])
     == "b:4: \"3.5\" would be overwritten in the corr mm column; move it or remove it"
   expect mistake_in_rows(["A|1", "B||1|5|||muddy"]).contains("overwritten in the height column")
+  expect mistake_in_rows(["A|1", "B||1|5||||muddy"]).contains("overwritten in the note column")
 }
 
 test "a damaged book is read or refused" (position: u16, new_byte: u8?) {

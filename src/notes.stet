@@ -1,0 +1,44 @@
+// What the note column says.
+import ./units { Tenths }
+
+pub table Flag     | text: Str {
+  out_of_tolerance | "OUT OF TOLERANCE"
+  not_updated      | "NOT UPDATED"
+}
+
+pub data Closure { error: Tenths, limit: Tenths }
+
+pub data Note {
+  flag: Flag?,         // on every row of its route, so that no height is copied without it
+  shortfall: Tenths?,  // how far a crest point is below its design height
+  closure: Closure?,   // on a route's last row
+}
+
+const separator = "; "
+
+pub fn Closure.text(self) -> Text {
+  "error {units.signed_millimeters(@error)} mm, limit {units.millimeters(@limit)} mm"
+}
+
+pub fn Note.text(self) -> Text {
+  var parts = List<Text>()
+  if @flag is some(flag) { parts.push(flag.text) }
+  if @shortfall is some(amount) { parts.push("LOW by {units.millimeters(amount)} mm") }
+  if @closure is some(closure) { parts.push(closure.text()) }
+  parts.join(separator)
+}
+
+// Whether the text is a note of this program's, and not a person's remark in the wrong column.
+pub fn is_generated(text: Str) -> Bool {
+  text.is_empty() or text.split_text(separator).all(part => is_generated_part(part))
+}
+
+fn is_generated_part(part: Str) -> Bool {
+  match part.words().list() {
+    ["LOW", "by", amount, "mm"] => is_amount(amount)
+    ["error", error, "mm,", "limit", limit, "mm"] => is_amount(error) and is_amount(limit)
+    else => Flag.all.any(flag => flag.text == part)
+  }
+}
+
+fn is_amount(word: Str) -> Bool { units.read_millimeters(word) is not none }

@@ -1,0 +1,16 @@
+test "a note says all that applies" {
+  expect Note { flag: none, shortfall: none, closure: none }.text() == ""
+  expect Note {
+    flag: :out_of_tolerance,
+    shortfall: 1,
+    closure: Closure { error: 75, limit: 60 },
+  }.text() == "OUT OF TOLERANCE; LOW by 0.1 mm; error +7.5 mm, limit 6.0 mm"
+}
+
+test "the next run knows every note as its own" (note: Note) { expect is_generated(note.text()) }
+
+test "a person's words aren't taken for a note" {
+  expect not is_generated(
+    each("sheep", "12", "LOW by some mm", "LOW by 1.0 mm; told Anna", "NOT UPDATED?")
+  )
+}
