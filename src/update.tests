@@ -1,0 +1,51 @@
+import ./samples { flat_route, route }
+
+// The spur's book comes first, though it has to be recalculated last.
+fn new_books() -> List<List<u8>> {
+  spur = route("spur", ["P|1.5", "Q|1.5|1.5|50|0.001", "A||1.5|50"])
+  [copy spur.bytes, copy flat_route("main", ["A", "P", "B"]).bytes, copy "# No routes yet.".bytes]
+}
+
+fn plan_for(official: Str, books: [List<u8>]) -> Plan {
+  plan(official, List.filled_by(books.size, at => BookFile { name: "b{at}", contents: books[at] }))
+}
+
+test "a first run fills in the heights, and a second changes nothing" {
+  first = plan_for("A|0\nB|0.002", new_books())
+  expect first.report.to_lines() == [
+    "b1:1: route main: error -2.0 mm, limit 3.7 mm; 3 heights filled in",
+    "b0:1: route spur: error +1.0 mm, limit 3.7 mm; 3 heights filled in",
+    "b0:4:   Q is 0.5 mm below design height",
+    "2 routes, 0 out of tolerance, 0 not updated; 1 crest point below design height",
+  ]
+  expect not first.report.has_flags()
+  expect first.new_contents[2] == new_books()[2]
+
+  second = plan_for("A|0\nB|0.002", first.new_contents)
+  expect second.new_contents == first.new_contents
+  expect second.report.to_lines()[0].ends_with("; no height changed")
+}
+
+test "a revision beyond tolerance leaves the dependent heights, and taking it back clears the flags" {
+  before = plan_for("A|0\nB|0.002", new_books()).new_contents
+  revised = plan_for("A|0\nB|-0.010", before)
+  expect revised.report.to_lines() == [
+    "b1:1: route main: OUT OF TOLERANCE; error +10.0 mm, limit 3.7 mm; 2 heights changed, by up to -12.0 mm",
+    "b0:1: route spur: NOT UPDATED; it gets no height from main",
+    "b0:4:   Q is 0.5 mm below design height (NOT UPDATED)",
+    "2 routes, 1 out of tolerance, 1 not updated; 1 crest point below design height",
+  ]
+  expect revised.report.has_flags()
+  expect revised.new_contents[0].contains("|    -0.5 | 0.0005 | NOT UPDATED; LOW by 0.5 mm |")
+  expect plan_for("A|0\nB|0.002", revised.new_contents).new_contents == before
+}
+
+test "each file's first mistake is reported" {
+  books = [copy "oops\nagain".bytes, new_books()[1], copy "route r".bytes]
+  _ = plan_for("A", books) catch Mistakes(found) {
+    expect found.all.map(mistake => "{mistake.place}") == ["marks.txt:1", "b0:1", "b2:1"]
+    return
+  }
+
+  panic("the mistakes weren't noticed")
+}
