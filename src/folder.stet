@@ -1,0 +1,47 @@
+// The folder of field books. This is the only module that touches files.
+import file_changes { Snapshot }
+import io
+import ./audit
+import ./marks
+
+// A file as it was when it was read.
+pub type File { pub readonly name: Text, path: Path, snapshot: Snapshot }
+  where snapshot.bytes is not none
+
+pub fn File.contents(self) -> [u8] { @snapshot.bytes else panic("a File exists") }
+
+// Makes other runs on this folder wait until the result is dropped.
+pub fn lock(folder: Path) -> io.Lock { io.lock("{folder}/") }
+
+pub fn read_marks(folder: Path) -> File { read_file("{folder}/{marks.file_name}", marks.file_name) }
+
+// Reads every book in the folder and below it, so that no dependent survey is left out.
+pub fn read_books(folder: Path) -> List<File> {
+  var books = List<File>()
+  for entry in io.walk(folder, enter: below => not is_hidden(below)) {
+    if is_hidden(entry.name) or not entry.name.lower_ascii().ends_with(".book") { continue }
+    if entry.stat.kind is :folder { continue }
+    if entry.stat.kind is not :file { fail io.error(entry.path, :not_file) }
+    books.push(read_file(entry.path, entry.name))
+  }
+
+  books
+}
+
+// Editors keep their locks and drafts under such names.
+fn is_hidden(name: Str) -> Bool { name.starts_with(".") or name.contains("/.") }
+
+fn read_file(path: Path, name: Str) -> File {
+  snapshot = file_changes.snapshot(path)
+  if snapshot.bytes is none { fail io.error(path, :missing) }
+  File { name, path, snapshot }
+}
+
+// Replaces the whole file in one step. Fails if someone has edited it since it was read.
+pub fn File.save(self, contents: [u8]) {
+  if not audit.keeps_field_data(@contents(), contents) {
+    panic("a reading or a remark would have changed, so the book wasn't saved")
+  }
+
+  @snapshot.replace_if_unchanged(@path, contents)
+}
