@@ -45,3 +45,15 @@ pub fn File.save(self, contents: [u8]) {
 
   @snapshot.replace_if_unchanged(@path, contents)
 }
+
+// A run that was cut short may have replaced a book without syncing its folder. That book needs no
+// change now, but a power cut could still take it back.
+pub fn sync_folders(books: [File]) {
+  var synced = Set<Text>()
+  for book in books {
+    subfolder = book.name[..book.name.find_last('/') else 0]
+    if synced.has(subfolder) { continue }
+    io.sync_parent(book.path)
+    synced.add(subfolder)
+  }
+}

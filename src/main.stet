@@ -13,7 +13,12 @@ claim before file_changes.Snapshot.replace_if_unchanged(seen, _, saved, _) {
   seen.bytes is some(was) and audit.keeps_field_data(was, saved)
 }
 
-claim never uses files except [files.read, folder.lock, file_changes.Snapshot.replace_if_unchanged]
+claim never uses files except [
+  files.read,
+  folder.lock,
+  folder.sync_folders,
+  file_changes.Snapshot.replace_if_unchanged,
+]
 
 // Recalculates the heights in the field books (*.book) in FOLDER and below it, from the official
 // heights in FOLDER/marks.txt. After a mark is revised, change its height there and run this.
@@ -47,6 +52,8 @@ fn update_books(path: Path, is_dry_run: Bool) -> Summary {
   )
   changed =
     List.filled_by(books.size, at => at).filter(at => books[at].contents() != plan.new_contents[at])
+  if not is_dry_run { folder.sync_folders(books) }
+
   var lines = plan.report.to_lines()
   for done, at in changed {
     if not is_dry_run {

@@ -1,6 +1,8 @@
 // These tests run the real main on a simulated machine.
+import sim
 import server/scenarios {
-  CommandResult, read_file, remove_file, run_command, start_command, write_file,
+  CommandResult, check_all_or_nothing, check_concurrent, read_file, run_command, start_command,
+  write_file,
 }
 import ./samples { flat_route, route }
 
@@ -113,4 +115,80 @@ test "a reader that goes away doesn't stop the books from being saved" with scen
     expect read_file("dike/2026/spur.book") == updated_spur_book
     expect read_file("dike/main.book") != main_book
   })
+}
+
+const updated_main_book = """
+  route main
+  point|back|fore|distance|design| corr mm | height | note                        |remark
+  A|1.5||||         | 0.0000 |                             |
+  P|1.5|1.5|50||    +1.0 | 0.0010 |                             |
+  B||1.5|50||    +1.0 | 0.0020 | error -2.0 mm, limit 3.7 mm |
+
+  """
+
+fn is_updated() -> Bool {
+  read_file("dike/main.book") == updated_main_book
+    and read_file("dike/2026/spur.book") == updated_spur_book
+}
+
+test "whatever fails, each book is whole, and another run finishes the work" with scenarios {
+  with_dike(() => {
+    outcome = simulate(() => run_command("dike"))
+    expect read_file("dike/main.book") == main_book
+      or read_file("dike/main.book") == updated_main_book
+    expect read_file("dike/2026/spur.book") == spur_book
+      or read_file("dike/2026/spur.book") == updated_spur_book
+    if outcome.exit_code == 0 { expect is_updated() }
+    if outcome.exit_code == 2 { expect is_untouched() }
+
+    expect run_command("dike").exit_code == 0
+    expect is_updated()
+  })
+}
+
+test "one book's update is all or nothing, even if the power fails twice" with scenarios {
+  with_dike(() => {
+    write_file("dike/main.book", updated_main_book)
+    check_all_or_nothing("dike")
+  })
+}
+
+test "two runs at once act as if one came after the other" with scenarios {
+  with_dike(() => check_concurrent(each("dike", "-n dike"), each("dike", "-n dike")))
+}
+
+// What becomes of a remark that an editor saves during a run.
+type Race = read_by_run | stops_run | lost | saved_after_run
+
+// Editors take no lock, so nothing can close the gap between the library's last comparison of the
+// file and its rename, which is five file operations.
+test "an edit during a run is kept, unless it comes just as the book is replaced" with scenarios {
+  remark = "# Gate locked.\n"
+  var races = List<Race>()
+  for operation in 1..=60 {
+    with_dike(() => {
+      write_file("dike/2026/spur.book", updated_spur_book)
+      (run, edited) = sim.pause_at_file_operation(
+        operation,
+        1m,
+        () => run_command("dike"),
+        _ => write_file("dike/main.book", main_book + remark),
+      )
+      if operation == 60 { expect edited is none }  // So no operation was left out.
+      if edited is none { return }
+
+      book = read_file("dike/main.book") else panic("the book is gone")
+      races.push(match run.exit_code {
+        0 if book == updated_main_book + remark => :read_by_run
+        3 if book == main_book + remark => :stops_run
+        0 if book == updated_main_book => :lost
+        0 if book == main_book + remark => :saved_after_run
+        else => panic("exit code {run.exit_code}, with {book}")
+      })
+    })
+  }
+
+  expect races.count(race => race is :lost) <= 5
+  races.dedup()
+  expect races == [:read_by_run, :stops_run, :lost, :saved_after_run]
 }
