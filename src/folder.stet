@@ -21,6 +21,7 @@ pub fn read_books(folder: Path) -> List<File> {
   for entry in io.walk(folder, enter: below => not is_hidden(below)) {
     if is_hidden(entry.name) or not entry.name.lower_ascii().ends_with(".book") { continue }
     if entry.stat.kind is :folder { continue }
+    if entry.stat.kind is :link { fail io.error(entry.path, :link) }
     if entry.stat.kind is not :file { fail io.error(entry.path, :not_file) }
     books.push(read_file(entry.path, entry.name))
   }

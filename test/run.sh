@@ -46,6 +46,7 @@ expect_text listing 'rw-r-----'
 ln -s loop.book dike/link.book
 expect_exit 2 "$PROGRAM" dike
 expect_text err link.book
+expect_text err 'symbolic link'
 rm dike/link.book
 mkfifo dike/pipe.book
 expect_exit 2 "$PROGRAM" dike
