@@ -25,3 +25,24 @@ SPEC.md leaves these open. Each is followed by what the program does until the o
 5. A survey that starts or ends on a recalculated point uses that point's new height.
 6. Every crest point below its design height has a note, and no other point has one.
 7. A mistake in my files changes no book, and a crash never leaves half a book.
+
+## Other rules
+- Numbers are never rounded as they're read. A reading or a height has up to 4 decimals, a distance
+  3 and a tolerance 1. A decimal comma is refused.
+- To keep the arithmetic from overflowing, a reading, an official or design height and the distance
+  between two points are at most 100 km, and a tolerance at most 1000. A distance is above 0.
+  Readings may be negative, as from an inverted staff.
+- The running total of the corrections is rounded to the nearest tenth, and a tie to the even one.
+- Every run recalculates every route, so a corrected reading is followed just as a revised mark is.
+- A book that needs no change isn't rewritten, and `marks.txt` never is.
+- Text in the correction or note column that the program wouldn't have written is refused, and not
+  overwritten. So is anything but a number in the height column.
+- The program's three columns are padded to line up, in the heading too. No other spacing changes.
+- A name is matched exactly, including its case. It's UTF-8, without `|`, `@` or control characters,
+  and a point's doesn't start with `#`. A remark may be in any encoding that extends ASCII.
+- Lines end with LF or CR LF, and keep their ends.
+- An unknown or ambiguous point, a name that two routes or two marks share, and routes that depend on
+  each other in a circle are mistakes, which stop the whole run. So is a folder with no books.
+- Each file's first mistake is reported. Once all can be read, so is every mistake in the names.
+- The report lists a route after those that it depends on.
+- A second run on the same folder waits for the first.

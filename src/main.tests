@@ -192,3 +192,26 @@ test "an edit during a run is kept, unless it comes just as the book is replaced
   races.dedup()
   expect races == [:read_by_run, :stops_run, :lost, :saved_after_run]
 }
+
+const example: [(Str, [u8])] = embed "../example/"
+
+test "the example is up to date, and its revision goes as README.md says" with scenarios {
+  scenarios.run(main, autostart: false, () => {
+    for (name, contents) in example { write_file("dike/{name}", contents) }
+    expect run_command("dike").stdout.ends_with("\nno book needed a change\n")
+
+    official = read_file("dike/marks.txt") else panic("the example has marks")
+    write_file("dike/marks.txt", official.replace("2.6452", "2.6412"))
+    expected = """
+      north.book:2: route crest: error +5.0 mm, limit 6.0 mm; 3 heights changed, by up to -4.0 mm
+      north.book:6:   CR-2 is 35.0 mm below design height
+      ramp.book:2: route ramp: error -1.0 mm, limit 4.4 mm; 4 heights changed, by up to -3.2 mm
+      ramp.book:5:   R-1 is 0.7 mm below design height
+      2 routes, 0 out of tolerance, 0 not updated; 2 crest points below design height
+      updated north.book
+      updated ramp.book
+
+      """
+    expect run_command("dike") == CommandResult { stdout: expected }
+  })
+}
