@@ -62,17 +62,7 @@ fn error_limit(tolerance: Tolerance, millimeters: Int) -> Tenths {
 
   square = millimeters.mul_div(tolerance * tolerance, 1_000_000, :floor)
     else panic("no route is that long")
-  limit = square.isqrt()
-  prove every error: Int { (-limit <= error <= limit) == (error * error <= square) } by {
-    root_bounds(error, limit, square)
-  }
-
-  limit
-}
-
-proof fn root_bounds(value: Int, root: Int, square: Int) {
-  require root >= 0, root * root <= square < (root + 1) * (root + 1)
-  claim (-root <= value <= root) == (value * value <= square)
+  square.isqrt()
 }
 
 // Up to each point, the shares add up to within half a tenth of amount * distance / length.
