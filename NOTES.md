@@ -15,6 +15,9 @@ SPEC.md leaves these open. Each is followed by what the program does until the o
   that starts or ends there has to name the route that it takes the height from.
 - **May a route pass through an official mark?** No, since that mark would have two heights. The
   route has to end there, and another start.
+- **Are the books in a linked folder part of the dike?** The program touches nothing outside FOLDER,
+  so it can't update them, and it refuses to run without them. It can't see what's outside either,
+  so it also refuses a link to a photo there.
 
 ## Rules that must always hold
 1. My raw readings and remarks never change.
@@ -41,6 +44,8 @@ SPEC.md leaves these open. Each is followed by what the program does until the o
 - A name is matched exactly, including its case. It's UTF-8, without `|`, `@` or control characters,
   and a point's doesn't start with `#`. A remark may be in any encoding that extends ASCII.
 - Lines end with LF or CR LF, and keep their ends.
+- A link is judged by its target's text. One that stays in the folder is passed over even if it leads
+  to nothing. One with a `..` after a name stops the run, since that name may be a link too.
 - An unknown or ambiguous point, a name that two routes or two marks share, and routes that depend on
   each other in a circle are mistakes, which stop the whole run. So is a folder with no books.
 - Each file's first mistake is reported. Once all can be read, so is every mistake in the names.

@@ -67,8 +67,9 @@ A book has any number of routes, each with a title, this heading, and a row for 
 | `OUT OF TOLERANCE` | The route's closing error is too large. Don't rely on these heights. No other survey gets them. |
 | `NOT UPDATED` | The route depends on one that's outside tolerance, directly or through others. Its numbers are the old ones. |
 
-Hidden files and folders are passed over, and so are links to folders. A book that's a link is
-refused.
+Hidden files and folders are passed over. Links aren't followed, so one that could leave a survey
+out stops the run: a book that's a link, and any link whose target isn't a relative path to something
+visible in FOLDER. To have such a link passed over, start its name with a dot.
 
 ## What's proved, checked and tested
 

@@ -1,5 +1,6 @@
 // The folder of field books. This is the only module that touches files.
 import file_changes { Snapshot }
+import file_details
 import io
 import ./audit
 import ./marks
@@ -15,11 +16,23 @@ pub fn lock(folder: Path) -> io.Lock { io.lock("{folder}/") }
 
 pub fn read_marks(folder: Path) -> File { read_file("{folder}/{marks.file_name}", marks.file_name) }
 
+// A link behind which there may be books that a run wouldn't read.
+pub data StrayLink { name: Text }
+
 // Reads every book in the folder and below it, so that no dependent survey is left out.
 pub fn read_books(folder: Path) -> List<File> {
   var books = List<File>()
   for entry in io.walk(folder, enter: below => not is_hidden(below)) {
-    if is_hidden(entry.name) or not entry.name.lower_ascii().ends_with(".book") { continue }
+    if is_hidden(entry.name) { continue }
+    if not entry.name.lower_ascii().ends_with(".book") {
+      if entry.stat.kind is :link
+          and not is_walked(entry.name, file_details.link_target(entry.path)) {
+        fail StrayLink { name: entry.name }
+      }
+
+      continue
+    }
+
     if entry.stat.kind is :folder { continue }
     if entry.stat.kind is :link { fail io.error(entry.path, :link) }
     if entry.stat.kind is not :file { fail io.error(entry.path, :not_file) }
@@ -27,6 +40,25 @@ pub fn read_books(folder: Path) -> List<File> {
   }
 
   books
+}
+
+// Whether the walk reaches a link's target anyway, by its own name. If the way there has more
+// links, the walk meets and judges those too. It goes by the target's text, since the limits in
+// package.stet don't let the program look outside the folder.
+fn is_walked(link_name: Str, target: [u8]) -> Bool {
+  if target.starts_with("/") { return false }
+  var depth = link_name.count("/"), has_descended = false
+  for step in target.split('/') {
+    match step {
+      [] | ['.'] => {}
+      // After a name, which may be a link, there's no telling where ".." leads.
+      ['.', '.'] if depth > 0 and not has_descended => depth -= 1
+      ['.', ..] => return false
+      else => has_descended = true
+    }
+  }
+
+  true
 }
 
 // Editors keep their locks and drafts under such names.

@@ -80,6 +80,11 @@ fn main() -> u8 {
     match failure {
       io.Error(cause) => return stop(exit_refused, "{cause.unquoted()}")
       NoBooks(_) => return stop(exit_refused, "the folder has no field books (*.book)")
+      folder.StrayLink(link) => return stop(
+        exit_refused,
+        "{link.name}: this link may lead to books that wouldn't be updated; "
+          + "put what it leads to in its place, or start its name with a dot",
+      )
       Mistakes(found) => {
         for mistake in found.all { io.print_error(printf.replace_control_chars("{mistake}")) }
         return stop(exit_refused, "no book was changed")

@@ -51,6 +51,32 @@ rm dike/link.book
 mkfifo dike/pipe.book
 expect_exit 2 "$PROGRAM" dike
 expect_text err pipe.book
+rm dike/pipe.book
+
+# A survey in a linked folder would keep its old heights, so the run is refused and changes nothing.
+printf 'A | 0.980\n' > dike/marks.txt
+cp dike/loop.book before
+mkdir elsewhere dike/.attic dike/2026
+ln -s ../elsewhere dike/.hop
+for target in ../../elsewhere "$PWD/elsewhere" ../../unmounted ../.attic ../.hop; do
+  ln -s "$target" dike/2026/linked
+  expect_exit 2 "$PROGRAM" dike
+  expect_text err "2026/linked: this link may lead to books that wouldn't be updated"
+  [ "$(wc -l < err)" -eq 1 ]
+  cmp before dike/loop.book
+  rm dike/2026/linked
+done
+
+# These links hide no book, and none of them has a book read twice.
+mv dike/loop.book dike/2026/
+for target in 2026 . marks.txt gone linked; do
+  ln -s "$target" dike/linked
+  expect_exit 0 "$PROGRAM" dike
+  expect_text out '1 route,'
+  rm dike/linked
+done
+mv dike/2026/loop.book dike/
+expect_text dike/loop.book '| 1.9800 |'
 
 expect_exit 2 "$PROGRAM" missing
 expect_text err 'no such file or folder'
