@@ -52,10 +52,34 @@ pub fn read_distance(text: Str) -> Distance? {
   Distance.of(meters.units)
 }
 
-pub fn meters(amount: Tenths) -> Text { FourPlaces.units(amount).text() }
+// What's written reads back as the same number. A route that's NOT UPDATED relies on that, since
+// its numbers are read and written again on every run.
+pub fn meters(amount: Tenths) -> Text {
+  claim result == fixed_point_text(amount, 4) and is_numeral(result)
+  claim read_meters(result) == amount
 
-pub fn millimeters(amount: Tenths) -> Text { OnePlace.units(amount).text() }
+  FourPlaces.units(amount).text()
+}
+
+pub fn millimeters(amount: Tenths) -> Text {
+  claim result == fixed_point_text(amount, 1) and is_numeral(result)
+  claim read_millimeters(result) == amount
+
+  OnePlace.units(amount).text()
+}
 
 pub fn signed_millimeters(amount: Tenths) -> Text {
+  claim result == signed_text(amount) and is_numeral(result)
+  claim read_millimeters(result) == amount
+
   if amount > 0 { "+{millimeters(amount)}" } else { millimeters(amount) }
+}
+
+pub spec fn signed_text(amount: Int) -> [u8] {
+  if amount > 0 { ['+'] + fixed_point_text(amount, 1) } else { fixed_point_text(amount, 1) }
+}
+
+// Such a text can't end a cell or a line, and has no space that a reader would trim.
+pub spec fn is_numeral(text: [u8]) -> Bool {
+  text.size > 0 and every byte in text { byte is '0'..='9' | '.' | '+' | '-' }
 }
