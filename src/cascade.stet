@@ -8,6 +8,8 @@ pub type Outcome =
   | held                  // an end is on a route that supplies no heights
 
 pub fn Outcome.is_accepted(self) -> Bool {
+  claim never panics
+
   self is :adjusted(adjustment) and adjustment.is_within_tolerance()
 }
 
@@ -31,8 +33,11 @@ pub fn recalculate(surveys: [Survey]) -> List<Outcome> {
     }
   }
 
+  // Between them it keeps every rule of a route, by its own readings and its own tolerance.
   claim every at, survey in surveys {
-    if result[at] is :adjusted(adjustment) { is_adjustment_of(survey, adjustment) }
+    if result[at] is :adjusted(adjustment) {
+      leveling.is_adjustment_of(adjustment, survey.route.legs, survey.route.tolerance)
+    }
   }
 
   var outcomes = List<Outcome>()
@@ -90,24 +95,12 @@ spec fn has_height(anchor: Anchor, height: Int, outcomes: [Outcome]) -> Bool {
   }
 }
 
-// The adjustment is of this survey's own readings, and is judged by its own tolerance.
-spec fn is_adjustment_of(survey: Survey, adjustment: Adjustment) -> Bool {
-  legs = survey.route.legs
-  error = adjustment.closing_error
-  adjustment.heights.size == legs.size + 1
-    and error
-      == adjustment.heights[0] + leveling.measured_rise(legs) - adjustment.heights[legs.size]
-    and adjustment.corrections.sum() == -error
-    and adjustment.is_within_tolerance()
-      == leveling.is_tolerable(error, survey.route.tolerance, leveling.length(legs))
-}
-
 spec fn is_settled(survey: Survey, outcome: Outcome, outcomes: [Outcome]) -> Bool {
   has_known_ends = is_sound(survey.start, outcomes) and is_sound(survey.end, outcomes)
   match outcome {
     :held => not has_known_ends
     :adjusted(adjustment) => has_known_ends
-      and is_adjustment_of(survey, adjustment)
+      and leveling.is_adjustment_of(adjustment, survey.route.legs, survey.route.tolerance)
       and has_height(survey.start, adjustment.heights[0], outcomes)
       and has_height(survey.end, adjustment.heights[survey.route.legs.size], outcomes)
   }

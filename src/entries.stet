@@ -23,6 +23,13 @@ pub fn entry_for(route: Route, outcome: Outcome, at: Size) -> Entry {
   claim (result.note.flag == :not_updated) == (outcome is :held)
   claim (result.note.flag is none) == outcome.is_accepted()
 
+  // The last row of a recalculated route, and no other, states its closing error and its limit.
+  claim if outcome is :adjusted(adjustment) and at == route.legs.size {
+    result.note.closure == Closure { error: adjustment.closing_error, limit: adjustment.limit }
+  } else {
+    result.note.closure is none
+  }
+
   // The crest note goes by the height that's entered beside it.
   claim if route.points[at].design is some(design)
       and result.height is some(height)

@@ -7,9 +7,11 @@ pub data Leg { back: Level, fore: Level, distance: Distance }
 
 pub type Legs = List<Leg> where it.size >= 1
 
+pub type Limit = Tenths where it >= 0
+
 pub data Adjustment {
   closing_error: Tenths,      // the measured height of the last point, less its known height
-  limit: Tenths,              // the largest closing error that's within tolerance
+  limit: Limit,               // the largest closing error that's within tolerance
   corrections: List<Tenths>,  // one for each leg
   heights: List<Tenths>,      // one for each point, including the first and the last
 }
@@ -23,25 +25,37 @@ pub spec fn is_tolerable(error: Int, tolerance: Int, millimeters: Int) -> Bool {
   error * error * 1_000_000 <= tolerance * tolerance * millimeters
 }
 
-pub fn Adjustment.is_within_tolerance(self) -> Bool { -@limit <= @closing_error <= @limit }
+pub fn Adjustment.is_within_tolerance(self) -> Bool {
+  claim never panics
+
+  -@limit <= @closing_error <= @limit
+}
+
+// All the rules of one route, from whichever heights it starts and ends on.
+pub spec fn is_adjustment_of(adjustment: Adjustment, legs: [Leg], tolerance: Int) -> Bool {
+  Adjustment { closing_error, limit, corrections, heights } = adjustment
+  corrections.size == legs.size
+    and heights.size == legs.size + 1
+    and closing_error == heights[0] + measured_rise(legs) - heights[legs.size]
+    // The limit is the largest error that the formula allows.
+    and is_tolerable(limit, tolerance, length(legs))
+    and not is_tolerable(limit + 1, tolerance, length(legs))
+    and adjustment.is_within_tolerance() == is_tolerable(closing_error, tolerance, length(legs))
+    // The corrections cancel the closing error, and go by distance.
+    and corrections.sum() == -closing_error
+    and is_proportional(corrections, -closing_error, legs)
+    // No correction makes the error worse, and a route that closes is left as it was measured.
+    and (every share in corrections { is_part_of(share, -closing_error) })
+    // Each height follows from the one before it, the readings and the correction.
+    and every at, leg in legs {
+      heights[at + 1] == heights[at] + leg.back - leg.fore + corrections[at]
+    }
+}
 
 // Levels a route between two known heights.
 pub fn adjust(legs: Legs, start: Tenths, end: Tenths, tolerance: Tolerance) -> Adjustment {
-  claim result.closing_error == start + measured_rise(legs) - end
-  claim result.is_within_tolerance() == is_tolerable(result.closing_error, tolerance, length(legs))
-
-  // The corrections cancel the closing error, so the route runs from known height to known height.
-  claim result.corrections.size == legs.size and result.heights.size == legs.size + 1
-  claim result.corrections.sum() == -result.closing_error
+  claim is_adjustment_of(result, legs, tolerance)
   claim result.heights[0] == start and result.heights[legs.size] == end
-  claim every at, leg in legs {
-    result.heights[at + 1] == result.heights[at] + leg.back - leg.fore + result.corrections[at]
-  }
-
-  claim is_proportional(result.corrections, -result.closing_error, legs)
-
-  // No correction makes the error worse, and a route that closes is left as it was measured.
-  claim every share in result.corrections { is_part_of(share, -result.closing_error) }
 
   closing_error = start + legs.sum(leg => leg.back - leg.fore) - end
   corrections = spread(-closing_error, legs)
@@ -54,8 +68,9 @@ pub fn adjust(legs: Legs, start: Tenths, end: Tenths, tolerance: Tolerance) -> A
 }
 
 // Closing errors are whole tenths, so rounding the limit down doesn't change which of them pass.
-fn error_limit(tolerance: Tolerance, millimeters: Int) -> Tenths {
+fn error_limit(tolerance: Tolerance, millimeters: Int) -> Limit {
   require millimeters >= 0
+  claim not is_tolerable(result + 1, tolerance, millimeters)
   claim every error: Int {
     (-result <= error <= result) == is_tolerable(error, tolerance, millimeters)
   }
