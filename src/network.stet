@@ -15,23 +15,71 @@ pub data Survey { route: Route, start: Anchor, end: Anchor }
 
 pub data Mistakes { all: List<Mistake> }
 
+// Whether an end of a route means this official mark, or this point of this route.
+spec fn names_mark(end: Point, official: Marks) -> Bool {
+  end.source_route is none and official.has(end.name)
+}
+
+spec fn names_point(end: Point, route: Route, position: Int) -> Bool {
+  answers_to(route, position, (end.name, end.source_route))
+}
+
+spec fn answers_to(route: Route, position: Int, key: (Text, Text?)) -> Bool {
+  0 < position < route.legs.size
+    and route.points[position].name == key.0
+    and (key.1 is none or key.1 == route.name)
+}
+
+// The anchor is the mark that the row names, or else the one point of all the routes that it names.
+pub spec fn is_anchor_of(anchor: Anchor, end: Point, official: Marks, routes: [Route]) -> Bool {
+  match anchor {
+    :mark(height) => names_mark(end, official) and official.get(end.name) == height
+    :surveyed(id) => not names_mark(end, official)
+      and id.route < routes.size
+      and names_point(end, routes[id.route], id.point)
+      and every at, route in routes {
+        every position in 0..route.points.size {
+          if names_point(end, route, position) { at == id.route and position == id.point }
+        }
+      }
+  }
+}
+
+pub spec fn is_tied(survey: Survey, official: Marks, routes: [Route]) -> Bool {
+  is_anchor_of(survey.start, survey.route.points[0], official, routes)
+    and is_anchor_of(survey.end, survey.route.points[survey.route.legs.size], official, routes)
+}
+
 // Returns the routes in an order in which each comes after those that it takes a height from.
 pub fn link(official: Marks, routes: [Route]) -> List<Survey> {
+  in_dependency_order(tie_ends(official, routes))
+}
+
+fn tie_ends(official: Marks, routes: [Route]) -> List<Survey> {
+  claim if succeeds {
+    result.size == routes.size and every at, survey in result {
+      survey.route == routes[at] and is_tied(survey, official, routes)
+    }
+  }
+
   var mistakes = naming_mistakes(official, routes), surveys = List<Survey>()
   index = PointIndex.new(routes)
-  for route in routes {
-    anchors = [route.start(), route.end()].filter_map(point => {
-      find_anchor(point, official, routes, index) catch mistake {
-        mistakes.push(mistake)
-        return none
+  for at, route in routes {
+    invariant if mistakes.is_empty() {
+      surveys.size == at and every done, survey in surveys {
+        survey.route == routes[done] and is_tied(survey, official, routes)
       }
-    })
+    }
 
-    if anchors is [start, end] { surveys.push(Survey { route, start, end }) }
+    start = find_anchor(route.start(), official, routes, index, edit mistakes)
+    end = find_anchor(route.end(), official, routes, index, edit mistakes)
+    if (start, end) is (some(from), some(to)) {
+      surveys.push(Survey { route, start: from, end: to })
+    }
   }
 
   if not mistakes.is_empty() { fail Mistakes { all: mistakes } }
-  in_dependency_order(surveys)
+  surveys
 }
 
 fn naming_mistakes(official: Marks, routes: [Route]) -> List<Mistake> {
@@ -61,28 +109,78 @@ fn naming_mistakes(official: Marks, routes: [Route]) -> List<Mistake> {
 // its route's. Each is also listed with no route, so that either way of naming it is one lookup.
 type PointIndex { points: Map<(Text, Text?), List<PointId>> }
 
+spec fn PointIndex.lists(self, key: (Text, Text?), route: Int, position: Int) -> Bool {
+  @points.get(key) is some(ids) and any id in ids { id.route == route and id.point == position }
+}
+
+// Whatever is listed under a key answers to it.
+spec fn PointIndex.is_sound(self, routes: [Route]) -> Bool {
+  every key, ids in @points {
+    every id in ids {
+      id.route < routes.size and answers_to(routes[id.route], id.point, key)
+    }
+  }
+}
+
+// The route's points before `end` are listed both ways.
+spec fn PointIndex.covers(self, route: Route, at: Int, end: Int) -> Bool {
+  every position in 1..min(end, route.legs.size) {
+    name = route.points[position].name
+    @lists((name, none), at, position) and @lists((name, route.name), at, position)
+  }
+}
+
+spec fn PointIndex.is_of(self, routes: [Route]) -> Bool {
+  @is_sound(routes) and every at, route in routes { @covers(route, at, route.legs.size) }
+}
+
 fn PointIndex.new(routes: [Route]) -> PointIndex {
-  var points = Map<(Text, Text?), List<PointId>>()
+  claim result.is_of(routes)
+
+  var index = PointIndex { points: Map() }
   for at, route in routes {
+    invariant index.is_sound(routes)
+    invariant every done in 0..at { index.covers(routes[done], done, routes[done].legs.size) }
+
     for position in 1..route.legs.size {
+      invariant index.is_sound(routes) and index.covers(route, at, position)
+      invariant every done in 0..at { index.covers(routes[done], done, routes[done].legs.size) }
+
       id = PointId { route: at, point: position }
       name = route.points[position].name
-      points.get_or_insert((name, none), []).push(id)
-      points.get_or_insert((name, route.name), []).push(id)
+      index.add((name, none), id)
+      index.add((name, route.name), id)
     }
   }
 
-  PointIndex { points }
+  index
 }
 
-fn find_anchor(end: Point, official: Marks, routes: [Route], index: PointIndex) -> Anchor {
+fn PointIndex.add(edit self, take key: (Text, Text?), id: PointId) {
+  @points.get_or_insert(key, []).push(id)
+}
+
+// Adds to the mistakes if there's no such anchor, or more than one.
+fn find_anchor(
+  end: Point,
+  official: Marks,
+  routes: [Route],
+  index: PointIndex,
+  edit mistakes: List<Mistake>,
+) -> Anchor? {
+  proved require index.is_of(routes)
+  claim mistakes.size == old mistakes.size + if result is none { 1 } else { 0 }
+  claim if result is some(anchor) { is_anchor_of(anchor, end, official, routes) }
+
   if end.source_route is none and official.get(end.name) is some(height) { return :mark(height) }
-  found = index.points.get((end.name, end.source_route)) else fail unknown(end)
-  if found is [first, second, ..] {
-    fail ambiguous(end, routes[first.route], routes[second.route])
+  if index.points.get((end.name, end.source_route)) is some(found) {
+    if found.size == 1 { return :surveyed(found[0]) }
+    mistakes.push(ambiguous(end, routes[found[0].route], routes[found[1].route]))
+  } else {
+    mistakes.push(unknown(end))
   }
 
-  :surveyed(found[0])
+  none
 }
 
 fn unknown(end: Point) -> Mistake {
