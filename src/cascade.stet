@@ -15,7 +15,7 @@ pub fn Outcome.is_accepted(self) -> Bool {
 
 // Returns an outcome for each survey.
 pub fn recalculate(surveys: [Survey]) -> List<Outcome> {
-  require is_in_order(surveys)
+  proved require network.is_in_order(surveys)
   claim result.size == surveys.size
 
   // A survey is recalculated just when both of its ends are official marks or points of surveys
@@ -66,17 +66,6 @@ fn known_height(anchor: Anchor, earlier: [Outcome]) -> Tenths? {
       :adjusted(source) if source.is_within_tolerance() => source.heights[id.point]
       :adjusted(_) | :held => none
     }
-  }
-}
-
-fn is_in_order(surveys: [Survey]) -> Bool {
-  every at, survey in surveys { is_before(survey.start, at) and is_before(survey.end, at) }
-}
-
-fn is_before(anchor: Anchor, position: Int) -> Bool {
-  match anchor {
-    :mark(_) => true
-    :surveyed(id) => id.route < position
   }
 }
 

@@ -50,12 +50,53 @@ pub spec fn is_tied(survey: Survey, official: Marks, routes: [Route]) -> Bool {
     and is_anchor_of(survey.end, survey.route.points[survey.route.legs.size], official, routes)
 }
 
-// Returns the routes in an order in which each comes after those that it takes a height from.
+pub spec fn routes_of(surveys: [Survey]) -> [Route] { surveys.map(survey => survey.route) }
+
+pub spec fn have_own_names(routes: [Route]) -> Bool {
+  every later in 0..routes.size {
+    every earlier in 0..later { routes[earlier].name != routes[later].name }
+  }
+}
+
+// Each of the routes is in one survey, and nothing else is.
+pub spec fn are_surveys_of(surveys: [Survey], routes: [Route]) -> Bool {
+  surveys.size == routes.size
+    and have_own_names(routes_of(surveys))
+    and (every route in routes {
+      any survey in surveys { survey.route == route }
+    })
+    and every survey in surveys { routes.has(survey.route) }
+}
+
+pub spec fn are_tied(surveys: [Survey], official: Marks) -> Bool {
+  every survey in surveys { is_tied(survey, official, routes_of(surveys)) }
+}
+
+// Each survey comes after those that it takes a height from.
+pub spec fn is_in_order(surveys: [Survey]) -> Bool {
+  every at, survey in surveys { is_before(survey.start, at) and is_before(survey.end, at) }
+}
+
+spec fn is_before(anchor: Anchor, position: Int) -> Bool {
+  match anchor {
+    :mark(_) => true
+    :surveyed(id) => id.route < position
+  }
+}
+
+// Ties each route to its two known heights, and puts the routes in order.
 pub fn link(official: Marks, routes: [Route]) -> List<Survey> {
-  in_dependency_order(tie_ends(official, routes))
+  claim if succeeds { are_surveys_of(result, routes) }
+  claim if succeeds { are_tied(result, official) }
+  claim if succeeds { is_in_order(result) }
+
+  surveys = tie_ends(official, routes)
+  prove routes_of(surveys) == routes
+  rearrange(surveys, dependency_order(surveys))
 }
 
 fn tie_ends(official: Marks, routes: [Route]) -> List<Survey> {
+  claim if succeeds { have_own_names(routes) }
   claim if succeeds {
     result.size == routes.size and every at, survey in result {
       survey.route == routes[at] and is_tied(survey, official, routes)
@@ -83,8 +124,13 @@ fn tie_ends(official: Marks, routes: [Route]) -> List<Survey> {
 }
 
 fn naming_mistakes(official: Marks, routes: [Route]) -> List<Mistake> {
+  claim if result.is_empty() { have_own_names(routes) }
+
   var mistakes = List<Mistake>(), first_uses = Map<Text, text_file.Place>()
-  for route in routes {
+  for at, route in routes {
+    invariant every done in 0..at { first_uses.has(routes[done].name) }
+    invariant if mistakes.is_empty() { have_own_names(routes[..at]) }
+
     if first_uses.get(route.name) is some(first) {
       mistakes.push(route.place.mistake("there's already a route {route.name}, at {first}"))
     } else {
@@ -203,27 +249,109 @@ fn ambiguous(end: Point, first: Route, second: Route) -> Mistake {
   )
 }
 
-fn in_dependency_order(take surveys: List<Survey>) -> List<Survey> {
+// The list has each of its own positions, and so has each just once.
+spec fn is_shuffle(order: [Int]) -> Bool {
+  (every at in order { 0 <= at < order.size }) and every at in 0..order.size { order.has(at) }
+}
+
+spec fn is_met_by(anchor: Anchor, order: [Int], count: Int) -> Bool {
+  if anchor is :surveyed(id) {
+    any position in 0..count { order[position] == id.route }
+  } else {
+    true
+  }
+}
+
+// The order lists the surveys' positions, each after those that it takes a height from.
+spec fn is_order_of(order: [Int], surveys: [Survey]) -> Bool {
+  order.size == surveys.size and is_shuffle(order) and every position, at in order {
+    is_met_by(surveys[at].start, order, position) and is_met_by(surveys[at].end, order, position)
+  }
+}
+
+fn dependency_order(surveys: [Survey]) -> List<Int> {
+  claim if succeeds { is_order_of(result, surveys) }
+
   var edges = List<(Int, Int)>()
   for at, survey in surveys {
-    for anchor in [survey.start, survey.end] {
-      if anchor is :surveyed(id) { edges.push((at, id.route)) }
+    invariant every done in 0..at {
+      (if surveys[done].start is :surveyed(id) { edges.has((done, id.route)) })
+        and if surveys[done].end is :surveyed(id) { edges.has((done, id.route)) }
     }
+
+    if survey.start is :surveyed(id) { edges.push((at, id.route)) }
+    if survey.end is :surveyed(id) { edges.push((at, id.route)) }
   }
 
-  order = match graph.dependency_order(List.filled_by(surveys.size, at => at), edges) {
-    :sorted(sorted) => sorted
-    :cycle(circle) => fail Mistakes { all: [circular(surveys, circle)] }
+  dependencies =
+    graph.Graph.from_edges(surveys.size, edges) else panic("no dike has a billion routes")
+  order = dependencies.reverse_toposort() catch circle {
+    fail Mistakes { all: [circular(surveys, circle.nodes)] }
   }
 
-  var new_positions = List.filled(surveys.size, 0)
-  for position, at in order { new_positions[at] = position }
+  order.map(at => Int(at))
+}
 
-  order.map(at => Survey {
-    route: surveys[at].route,
-    start: surveys[at].start.renumbered(new_positions),
-    end: surveys[at].end.renumbered(new_positions),
-  })
+fn rearrange(surveys: [Survey], order: [Int]) -> List<Survey> {
+  proved require is_order_of(order, surveys) and have_own_names(routes_of(surveys))
+  claim are_surveys_of(result, routes_of(surveys))
+  claim every official: Marks {
+    if are_tied(surveys, official) { are_tied(result, official) }
+  }
+
+  claim is_in_order(result)
+
+  positions = invert(order)
+  var sorted = List<Survey>()
+  for position, at in order {
+    invariant sorted.size == position
+    invariant every done, survey in sorted {
+      survey.route == surveys[order[done]].route
+        and is_renumbered(surveys[order[done]].start, survey.start, order)
+        and is_renumbered(surveys[order[done]].end, survey.end, order)
+    }
+
+    invariant is_in_order(sorted)
+
+    Survey { route, start, end } = surveys[at]
+    sorted.push(Survey {
+      route,
+      start: start.renumbered(positions),
+      end: end.renumbered(positions),
+    })
+  }
+
+  prove every at, survey in surveys { sorted[positions[at]].route == survey.route }
+  sorted
+}
+
+spec fn is_renumbered(before: Anchor, after: Anchor, order: [Int]) -> Bool {
+  match (before, after) {
+    (:surveyed(was), :surveyed(now)) => now.point == was.point and order.get(now.route) == was.route
+    else => after == before and after is :mark(_)
+  }
+}
+
+// Returns the position in `order` of each of its items.
+fn invert(order: [Int]) -> List<Int> {
+  proved require is_shuffle(order)
+  claim result.size == order.size
+  claim every at, position in result { 0 <= position < order.size and order[position] == at }
+  claim every position, at in order { result[at] == position }
+
+  var positions = List.filled(order.size, 0)
+  for position, at in order {
+    invariant positions.size == order.size
+    invariant every done in 0..position {
+      0 <= positions[order[done]] < order.size and order[positions[order[done]]] == order[done]
+    }
+
+    positions[at] = position
+  }
+
+  prove every at, position in positions { 0 <= position < order.size and order[position] == at }
+  proof pigeonhole_in_range(positions, position => position, 0, order.size)
+  positions
 }
 
 fn Anchor.renumbered(self, new_positions: [Int]) -> Anchor {
@@ -233,7 +361,7 @@ fn Anchor.renumbered(self, new_positions: [Int]) -> Anchor {
   }
 }
 
-fn circular(surveys: [Survey], circle: [Int]) -> Mistake {
+fn circular(surveys: [Survey], circle: [u32]) -> Mistake {
   first = surveys[circle[0]].route
   names = circle.map(at => surveys[at].route.name).join(" -> ")
   first.place.mistake("the route {first.name} depends on its own heights: {names} -> {first.name}")
