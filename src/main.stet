@@ -3,14 +3,14 @@ import cli
 import file_changes
 import io
 import printf
-import ./audit
 import ./folder
+import ./layout
 import ./network { Mistakes }
 import ./update { BookFile }
 
 // Whatever is saved has the readings and remarks of the file that it replaces.
 claim before file_changes.Snapshot.replace_if_unchanged(seen, _, saved, _) {
-  seen.bytes is some(was) and audit.keeps_field_data(was, saved)
+  seen.bytes is some(was) and layout.has_same_field_data(was, saved)
 }
 
 claim never uses files except [
