@@ -1,6 +1,7 @@
 // What the field books and the list of marks share: lines, remarks, cells and names.
 //
 // Files are handled as bytes, so that a remark may be in any encoding.
+import ./layout
 
 pub data Place { file: Text, line: Int }
 
@@ -21,13 +22,47 @@ pub data Line { place: Place, bytes: [u8] }
 
 const byte_order_mark: [u8] = [0xef, 0xbb, 0xbf]
 
-// Returns the lines that are neither blank nor remarks, without the space around them.
+// Each of these is a line of the file that's neither blank nor a remark, and they're in order.
+pub spec fn are_lines_of(lines: [Line], file: Str, contents: [u8]) -> Bool {
+  (every line in lines {
+    line.place.file == file
+      and 1 <= line.place.line <= layout.lines(contents).size
+      and line.bytes == layout.line_at(contents, line.place.line)
+      and layout.has_data(line.bytes)
+  })
+    and every later in 0..lines.size {
+      every earlier in 0..later { lines[earlier].place.line < lines[later].place.line }
+    }
+}
+
+// No such line is left out, among the file's first `count`.
+pub spec fn has_all_data(lines: [Line], contents: [u8], count: Int) -> Bool {
+  every number in 1..count + 1 {
+    if layout.has_data(layout.line_at(contents, number)) {
+      any line in lines { line.place.line == number }
+    }
+  }
+}
+
+// Returns the lines that are neither blank nor remarks.
 pub fn data_lines(file: Str, contents: [u8]) -> List<Line> {
-  unmarked = contents.strip_prefix(byte_order_mark) else contents
+  claim if succeeds { are_lines_of(result, file, contents) }
+  claim if succeeds { has_all_data(result, contents, layout.lines(contents).size) }
+
   var lines = List<Line>()
-  for index, whole_line in unmarked.split('\n').list() {
+  for index, whole_line in contents.split('\n').list() {
+    invariant are_lines_of(lines, file, contents) and has_all_data(lines, contents, index)
+    invariant every line in lines { line.place.line <= index }
+
     place = Place { file, line: index + 1 }
-    bytes = whole_line.trim()
+    unmarked = if index == 0 {
+      whole_line.strip_prefix(byte_order_mark) else whole_line
+    } else {
+      whole_line
+    }
+
+    prove unmarked == layout.line_at(contents, index + 1)
+    bytes = unmarked.trim()
 
     // An editor would show a new line there, which would be taken for part of a remark.
     if bytes.has('\r') {
@@ -41,18 +76,29 @@ pub fn data_lines(file: Str, contents: [u8]) -> List<Line> {
       )
     }
 
-    if not bytes.is_empty() and not bytes.starts_with("#") { lines.push(Line { place, bytes }) }
+    if not bytes.is_empty() and not bytes.starts_with("#") {
+      lines.push(Line { place, bytes: unmarked })
+    }
   }
 
   lines
 }
 
-pub fn Line.text(self) -> Text { @decode(@bytes) }
+pub fn Line.text(self) -> Text { @decode(@bytes.trim()) }
 
 // Returns the first `count` cells, trimmed, or fewer if the line has fewer. The rest is a remark.
 pub fn Line.cells(self, count: Size) -> List<Text> {
+  claim if succeeds {
+    result.size == min(count, layout.cells(@bytes).size)
+      and every column, text in result { text == layout.cell(@bytes, column) }
+  }
+
   var cells = List<Text>()
   for cell in @bytes.split('|') {
+    invariant cells.size <= count and cells.size <= layout.cells(@bytes).size
+    invariant _rest.remaining() == layout.cells(@bytes)[cells.size..]
+    invariant every column, text in cells { text == layout.cell(@bytes, column) }
+
     if cells.size == count { break }
     cells.push(@decode(cell.trim()))
   }

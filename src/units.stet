@@ -83,3 +83,7 @@ pub spec fn signed_text(amount: Int) -> [u8] {
 pub spec fn is_numeral(text: [u8]) -> Bool {
   text.size > 0 and every byte in text { byte is '0'..='9' | '.' | '+' | '-' }
 }
+
+pub spec fn is_level(cell: [u8], amount: Int) -> Bool {
+  cell.size <= Size.max_items() and cell.utf8() is some(text) and read_level(text) == amount
+}
