@@ -1,4 +1,7 @@
 // Reads a field book. README.md describes the format.
+part proofs/book
+
+import ./layout { line_at, text_in }
 import ./leveling { Leg, Legs }
 import ./notes
 import ./text_file { Line, Place }
@@ -45,14 +48,118 @@ data Row {
   note: Text,
 }
 
+// The point has the name and the numbers that are in this row, each from its own column.
+pub spec fn is_point_in(point: Point, row: [u8]) -> Bool {
+  (name, source) = layout.cell(row, 0).cut('@')
+  point.name == name.trim()
+    and (if source is some(route) {
+      point.source_route is some(named) and named == route.trim()
+    } else {
+      point.source_route is none
+    })
+    and point.design == units.read_level(text_in(row, 4))
+    and (point.design is none) == text_in(row, 4).is_empty()
+    and point.old_correction == units.read_millimeters(text_in(row, 5))
+    and point.old_height == units.read_meters(text_in(row, 6))
+}
+
+// The back reading is on the point that a leg leaves, and the rest on the one that it reaches.
+spec fn is_leg_between(leg: Leg, from: [u8], to: [u8]) -> Bool {
+  units.read_level(text_in(from, 1)) == leg.back
+    and units.read_level(text_in(to, 2)) == leg.fore
+    and units.read_distance(text_in(to, 3)) == leg.distance
+}
+
+pub spec fn has_row_at(contents: [u8], number: Int) -> Bool {
+  2 <= number <= layout.lines(contents).size and layout.is_row(line_at(contents, number))
+}
+
+// The route's heading and points are rows of the book, in order, and its numbers are theirs.
+pub spec fn is_read_from(route: Route, file: Str, contents: [u8]) -> Bool {
+  route.place.file == file
+    and has_row_at(contents, route.heading_line)
+    and route.is_in_line_order()
+    and (every point in route.points {
+      has_row_at(contents, point.place.line)
+        and is_point_in(point, line_at(contents, point.place.line))
+    })
+    and every at, leg in route.legs {
+      is_leg_between(
+        leg,
+        line_at(contents, route.points[at].place.line),
+        line_at(contents, route.points[at + 1].place.line),
+      )
+    }
+}
+
+pub spec fn Route.is_in_line_order(self) -> Bool {
+  every at, point in @points {
+    @heading_line < point.place.line <= @last_line()
+      and every earlier in 0..at { @points[earlier].place.line < point.place.line }
+  }
+}
+
+pub spec fn Route.last_line(self) -> Int { @points[@legs.size].place.line }
+
+pub spec fn Route.has_line(self, number: Int) -> Bool {
+  number == @heading_line or any point in @points { point.place.line == number }
+}
+
+// No two of the routes share a row.
+pub spec fn are_apart(routes: [Route]) -> Bool {
+  every later in 0..routes.size {
+    every earlier in 0..later { routes[earlier].last_line() < routes[later].heading_line }
+  }
+}
+
+// Every row of the book is in one of the routes.
+pub spec fn cover_rows(routes: [Route], contents: [u8]) -> Bool {
+  every number in 1..layout.lines(contents).size + 1 {
+    if layout.is_row(line_at(contents, number)) {
+      any route in routes { route.has_line(number) }
+    }
+  }
+}
+
 // Fails at the first mistake.
 pub fn parse(file: Str, contents: [u8]) -> List<Route> {
+  claim if succeeds {
+    every route in result { is_read_from(route, file, contents) }
+  }
+
+  claim if succeeds { are_apart(result) }
+  claim if succeeds { cover_rows(result, contents) }
+
   lines = text_file.data_lines(file, contents)
   var routes = List<Route>(), first = 0
-  for next in 1..=lines.size {
-    if next < lines.size and is_row(lines[next]) { continue }
-    routes.push(parse_route(lines[first], lines[first + 1..next]))
+  while first < lines.size {
+    invariant 0 <= first <= lines.size
+    invariant every route in routes { is_read_from(route, file, contents) }
+    invariant are_apart(routes)
+    invariant if first < lines.size {
+      every route in routes { route.last_line() < lines[first].place.line }
+    }
+
+    invariant every done in 0..first {
+      if lines[done].bytes.has('|') {
+        any route in routes { route.has_line(lines[done].place.line) }
+      }
+    }
+
+    var next = first + 1
+    while next < lines.size and is_row(lines[next]) { next += 1 }
+    route = parse_route(lines[first], lines[first + 1..next])
+    proof table_is_in_book(route, lines, first, next, file, contents)
+    routes.push(route)
     first = next
+  }
+
+  prove every number in 1..layout.lines(contents).size + 1 {
+    if layout.is_row(line_at(contents, number)) {
+      line_at(contents, number).has('|') and layout.has_data(line_at(contents, number))
+    }
+  } by {
+    layout.row_has_data(line_at(contents, number))
   }
 
   routes
@@ -61,6 +168,9 @@ pub fn parse(file: Str, contents: [u8]) -> List<Route> {
 fn is_row(line: Line) -> Bool { line.bytes.has('|') }
 
 fn parse_route(title: Line, table: [Line]) -> Route {
+  claim if succeeds { result.place == title.place and not title.bytes.has('|') }
+  claim if succeeds { is_table_of(result, table) }
+
   (name, tolerance) = parse_title(title)
   heading = table.first() else fail title.place.mistake("the route {name} has no table")
   if heading.cells(headings.size) != headings or not has_every_column(heading) {
@@ -68,12 +178,22 @@ fn parse_route(title: Line, table: [Line]) -> Route {
   }
 
   rows = table[1..].map(line => split_row(line))
+  prove every at, row in rows { row.is_split_from(table[at + 1]) }
   if rows.size < 2 {
     fail title.place.mistake("the route {name} needs at least two points")
   }
 
   var points = List<Point>(), legs = List<Leg>()
   for at, row in rows {
+    invariant points.size == at and legs.size == max(at - 1, 0)
+    invariant every done, point in points {
+      point.place == table[done + 1].place and is_point_in(point, table[done + 1].bytes)
+    }
+
+    invariant every done, leg in legs {
+      is_leg_between(leg, table[done + 1].bytes, table[done + 2].bytes)
+    }
+
     is_first = at == 0
     is_last = at == rows.size - 1
     if is_first and not (row.fore.is_empty() and row.distance.is_empty()) {
@@ -113,9 +233,16 @@ fn parse_title(title: Line) -> (Text, Tolerance) {
   (name, tolerance)
 }
 
-fn has_every_column(line: Line) -> Bool { line.bytes.count(byte => byte == '|') >= headings.size }
+fn has_every_column(line: Line) -> Bool {
+  claim result == (layout.cells(line.bytes).size > 8)
+
+  proof layout.bars_make_cells(line.bytes)
+  line.bytes.count(byte => byte == '|') >= headings.size
+}
 
 fn split_row(line: Line) -> Row {
+  claim if succeeds { result.is_split_from(line) }
+
   if not has_every_column(line) {
     fail line.place.mistake(
       "a row needs {headings.size} bars (|), even if its last cells are empty"
@@ -138,6 +265,14 @@ fn parse_leg(from: Row, to: Row) -> Leg {
 }
 
 fn parse_point(row: Row, is_end: Bool) -> Point {
+  claim if succeeds {
+    every line: Line {
+      if row.is_split_from(line) {
+        result.place == line.place and is_point_in(result, line.bytes)
+      }
+    }
+  }
+
   (name, source) = row.point.cut('@')
   text_file.check_name(row.place, name.trim())
   if source is some(route) {

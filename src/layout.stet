@@ -19,6 +19,19 @@ pub spec fn cell(line: [u8], column: Int) -> [u8] {
   if 0 <= column < cells(line).size { cells(line)[column].trim() } else { [] }
 }
 
+// The same, as text that code can be given.
+pub spec fn text_in(line: [u8], column: Int) -> Str {
+  bytes = cell(line, column)
+  if bytes.size <= Size.max_items() and bytes.utf8() is some(text) { text } else { "" }
+}
+
+// The text can't end a cell or a line, and has no space at its ends that a reader would trim.
+pub spec fn fits_cell(text: [u8]) -> Bool {
+  not text.has('|')
+    and not text.has('\n')
+    and (text.is_empty() or not (text[0].is_space() or text[text.size - 1].is_space()))
+}
+
 pub spec fn is_remark(line: [u8]) -> Bool { line.trim().starts_with("#") }
 
 pub spec fn has_data(line: [u8]) -> Bool { line.trim().size > 0 and not is_remark(line) }
@@ -38,4 +51,12 @@ pub spec fn is_refilled(before: [u8], after: [u8]) -> Bool {
   is_row(before)
     and cells(after).size == cells(before).size
     and every at, kept in cells(before) { 5 <= at <= 7 or cells(after)[at] == kept }
+}
+
+pub proof fn bars_make_cells(line: [u8]) {
+  claim cells(line).size == line.count(byte => byte == '|') + 1
+}
+
+pub proof fn row_has_data(line: [u8]) {
+  claim if is_row(line) { line.has('|') and has_data(line) }
 }

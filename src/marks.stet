@@ -10,7 +10,7 @@ pub const file_name = "marks.txt"
 spec fn gives(line: [u8], name: Text, height: Int) -> Bool {
   layout.has_data(line)
     and layout.cell(line, 0) == name
-    and units.is_level(layout.cell(line, 1), height)
+    and units.read_level(layout.text_in(line, 1)) == height
 }
 
 // The marks are those that the file's lines give, and no line is passed over.

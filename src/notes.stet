@@ -1,4 +1,5 @@
 // What the note column says.
+import ./layout
 import ./units { Tenths }
 
 pub table Flag     | text: Str {
@@ -16,11 +17,41 @@ pub data Note {
 
 const separator = "; "
 
+// What a note says, word for word.
+pub spec fn Note.wording(self) -> [u8] {
+  flag: [u8] = match @flag {
+    some(:out_of_tolerance) => "OUT OF TOLERANCE"
+    some(:not_updated) => "NOT UPDATED"
+    none => ""
+  }
+
+  low: [u8] = if @shortfall is some(amount) {
+    "LOW by " + fixed_point_text(amount, 1) + " mm"
+  } else {
+    ""
+  }
+
+  closing: [u8] = if @closure is some(closure) { closure.wording() } else { "" }
+  joined(joined(flag, low), closing)
+}
+
+spec fn Closure.wording(self) -> [u8] {
+  "error " + units.signed_text(@error) + " mm, limit " + fixed_point_text(@limit, 1) + " mm"
+}
+
+spec fn joined(first: [u8], second: [u8]) -> [u8] {
+  if first.is_empty() or second.is_empty() { first + second } else { first + "; " + second }
+}
+
 pub fn Closure.text(self) -> Text {
+  claim result == @wording() and layout.fits_cell(result)
+
   "error {units.signed_millimeters(@error)} mm, limit {units.millimeters(@limit)} mm"
 }
 
 pub fn Note.text(self) -> Text {
+  claim result == @wording() and layout.fits_cell(result)
+
   var parts = List<Text>()
   if @flag is some(flag) { parts.push(flag.text) }
   if @shortfall is some(amount) { parts.push("LOW by {units.millimeters(amount)} mm") }

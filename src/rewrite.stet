@@ -1,6 +1,9 @@
 // Puts new entries into a book's text. Every other byte is copied, and no line is added or removed.
+part proofs/rewrite
+
 import ./book { Route }
 import ./entries { Entry }
+import ./layout
 import ./units
 
 // This program's three cells lie between these two bars of a row, counted from 1.
@@ -47,16 +50,50 @@ fn cells_of(entry: Entry) -> Cells {
   }
 }
 
+// A replacement is three cells, for a row of the book.
+pub spec fn are_for_rows(replacements: Replacements, contents: [u8]) -> Bool {
+  every number, text in replacements { book.has_row_at(contents, number) and is_three_cells(text) }
+}
+
+spec fn is_three_cells(text: [u8]) -> Bool { layout.cells(text).size == 3 and not text.has('\n') }
+
 pub fn apply(contents: [u8], replacements: Replacements) -> List<u8> {
+  spec is_valid = are_for_rows(replacements, contents)
+  claim if is_valid { layout.has_same_field_data(contents, result) }
+  claim if is_valid {
+    every number, text in replacements {
+      every column in 0..3 {
+        layout.cell(layout.line_at(result, number), 5 + column) == layout.cell(text, column)
+      }
+    }
+  }
+
   var output = List<u8>()
-  for index, line in contents.split('\n').list() {
+  lines = contents.split('\n').list()
+  for index, line in lines {
+    invariant if index == 0 { output.is_empty() }
+    invariant if is_valid and index > 0 {
+      layout.lines(output).size == index and every done in 0..index {
+        is_applied(replacements, done + 1, lines[done], layout.lines(output)[done])
+      }
+    }
+
+    spec before = output
+    prove not line.has('\n')
     if index > 0 { output.push('\n') }
     if replacements.get(index + 1) is some(cells) {
-      output.extend(line[..=find_bar(line, opening_bar)])
+      opening = find_bar(line, opening_bar)
+      closing = find_bar(line, closing_bar)
+      output.extend(line[..=opening])
       output.extend(cells)
-      output.extend(line[find_bar(line, closing_bar)..])
+      output.extend(line[closing..])
+      spec spliced = line[..=opening] + cells + line[closing..]
+      proof splice_keeps_cells(line, opening, cells, closing)
+      proof parts_join(before, '\n', spliced)
+      prove output == if index == 0 { spliced } else { before + ['\n'] + spliced }
     } else {
       output.extend(line)
+      proof parts_join(before, '\n', line)
     }
   }
 
@@ -64,8 +101,13 @@ pub fn apply(contents: [u8], replacements: Replacements) -> List<u8> {
 }
 
 fn find_bar(row: [u8], number: Int) -> Size {
+  require number > 0
+  claim is_bar(row, result, number)
+
   var seen = 0
   for at, byte in row {
+    invariant seen < number and seen == row[..at].count(earlier => earlier == '|')
+
     if byte == '|' { seen += 1 }
     if seen == number { return at }
   }

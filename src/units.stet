@@ -35,10 +35,14 @@ fn is_plain_number(text: Str) -> Bool {
 
 // None of these readers rounds: a number that's finer than its unit is refused.
 pub fn read_meters(text: Str) -> Tenths? {
+  claim if text.is_empty() { result is none }
+
   if is_plain_number(text) { FourPlaces.read(text)?.units } else { none }
 }
 
 pub fn read_millimeters(text: Str) -> Tenths? {
+  claim if text.is_empty() { result is none }
+
   if is_plain_number(text) { OnePlace.read(text)?.units } else { none }
 }
 
@@ -82,8 +86,4 @@ pub spec fn signed_text(amount: Int) -> [u8] {
 // Such a text can't end a cell or a line, and has no space that a reader would trim.
 pub spec fn is_numeral(text: [u8]) -> Bool {
   text.size > 0 and every byte in text { byte is '0'..='9' | '.' | '+' | '-' }
-}
-
-pub spec fn is_level(cell: [u8], amount: Int) -> Bool {
-  cell.size <= Size.max_items() and cell.utf8() is some(text) and read_level(text) == amount
 }
