@@ -106,14 +106,14 @@ pub spec fn Route.has_line(self, number: Int) -> Bool {
 }
 
 // No two of the routes share a row.
-pub spec fn are_apart(routes: [Route]) -> Bool {
+spec fn are_apart(routes: [Route]) -> Bool {
   every later in 0..routes.size {
     every earlier in 0..later { routes[earlier].last_line() < routes[later].heading_line }
   }
 }
 
 // Every row of the book is in one of the routes.
-pub spec fn cover_rows(routes: [Route], contents: [u8]) -> Bool {
+spec fn cover_rows(routes: [Route], contents: [u8]) -> Bool {
   every number in 1..layout.lines(contents).size + 1 {
     if layout.is_row(line_at(contents, number)) {
       any route in routes { route.has_line(number) }
@@ -121,14 +121,15 @@ pub spec fn cover_rows(routes: [Route], contents: [u8]) -> Bool {
   }
 }
 
+pub spec fn are_read_from(routes: [Route], file: Str, contents: [u8]) -> Bool {
+  (every route in routes { is_read_from(route, file, contents) })
+    and are_apart(routes)
+    and cover_rows(routes, contents)
+}
+
 // Fails at the first mistake.
 pub fn parse(file: Str, contents: [u8]) -> List<Route> {
-  claim if succeeds {
-    every route in result { is_read_from(route, file, contents) }
-  }
-
-  claim if succeeds { are_apart(result) }
-  claim if succeeds { cover_rows(result, contents) }
+  claim if succeeds { are_read_from(result, file, contents) }
 
   lines = text_file.data_lines(file, contents)
   var routes = List<Route>(), first = 0

@@ -6,38 +6,60 @@ import ./units { Level, Tenths }
 
 pub data Entry { correction: Tenths?, height: Tenths?, note: Note }
 
-// Returns the entry for the route's point at this position.
-pub fn entry_for(route: Route, outcome: Outcome, at: Size) -> Entry {
-  // A survey that's held gets no new numbers, and any other gets those of its adjustment.
-  claim match outcome {
-    :held => result.height == route.points[at].old_height
-      and result.correction == route.points[at].old_correction
-    :adjusted(adjustment) => result.height == adjustment.heights[at]
-      and if at == 0 {
-        result.correction is none
+// What belongs in the row of the route's point at this position.
+pub spec fn is_entry_for(entry: Entry, route: Route, outcome: Outcome, at: Int) -> Bool {
+  0 <= at < route.points.size
+    and has_numbers_of(entry, route.points[at], outcome, at)
+    and has_flag_of(entry.note, outcome)
+    and has_closure_of(entry.note, outcome, is_last: at == route.legs.size)
+    and has_crest_note(entry, route.points[at].design)
+}
+
+// A survey that's held gets no new numbers, and any other gets those of its adjustment.
+spec fn has_numbers_of(entry: Entry, point: Point, outcome: Outcome, at: Int) -> Bool {
+  match outcome {
+    :held => entry.height == point.old_height and entry.correction == point.old_correction
+    :adjusted(adjustment) => entry.height is some(height)
+      and adjustment.heights.get(at) == height
+      and if entry.correction is some(share) {
+        adjustment.corrections.get(at - 1) == share
       } else {
-        result.correction == adjustment.corrections[at - 1]
+        at == 0
       }
   }
+}
 
-  claim (result.note.flag == :not_updated) == (outcome is :held)
-  claim (result.note.flag is none) == outcome.is_accepted()
+spec fn has_flag_of(note: Note, outcome: Outcome) -> Bool {
+  (note.flag == :not_updated) == (outcome is :held) and (note.flag is none) == outcome.is_accepted()
+}
 
-  // The last row of a recalculated route, and no other, states its closing error and its limit.
-  claim if outcome is :adjusted(adjustment) and at == route.legs.size {
-    result.note.closure == Closure { error: adjustment.closing_error, limit: adjustment.limit }
+// The last row of a recalculated route, and no other, states its closing error and its limit.
+spec fn has_closure_of(note: Note, outcome: Outcome, is_last: Bool) -> Bool {
+  if outcome is :adjusted(adjustment) and is_last {
+    note.closure == Closure { error: adjustment.closing_error, limit: adjustment.limit }
   } else {
-    result.note.closure is none
+    note.closure is none
   }
+}
 
-  // The crest note goes by the height that's entered beside it.
-  claim if route.points[at].design is some(design)
-      and result.height is some(height)
-      and height < design {
-    result.note.shortfall == design - height
+// The crest note goes by the height that's entered beside it.
+spec fn has_crest_note(entry: Entry, design: Level?) -> Bool {
+  if design is some(wanted) and entry.height is some(height) and height < wanted {
+    entry.note.shortfall == wanted - height
   } else {
-    result.note.shortfall is none
+    entry.note.shortfall is none
   }
+}
+
+pub fn entries_for(route: Route, outcome: Outcome) -> List<Entry> {
+  claim result.size == route.points.size
+  claim every at, entry in result { is_entry_for(entry, route, outcome, at) }
+
+  List.filled_by(route.points.size, at => entry_for(route, outcome, at))
+}
+
+pub fn entry_for(route: Route, outcome: Outcome, at: Size) -> Entry {
+  claim is_entry_for(result, route, outcome, at)
 
   point = route.points[at]
   :adjusted(adjustment) = outcome else return held_entry(point)

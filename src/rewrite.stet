@@ -13,11 +13,47 @@ const closing_bar = 8
 // By line number, the text to put between those bars.
 pub type Replacements = Map<Int, Text>
 
-data Cells { correction: Text, height: Text, note: Text }
+type Cells { correction: Text, height: Text, note: Text }
+  claim layout.fits_cell(@correction) and layout.fits_cell(@height) and layout.fits_cell(@note)
+
+data Widths { correction: Int, height: Int, note: Int }
+
+// The three cells from this column on say what the entry does.
+pub spec fn shows(line: [u8], column: Int, entry: Entry) -> Bool {
+  correction: [u8] = if entry.correction is some(amount) { units.signed_text(amount) } else { "" }
+  height: [u8] = if entry.height is some(amount) { fixed_point_text(amount, 4) } else { "" }
+  layout.cell(line, column) == correction
+    and layout.cell(line, column + 1) == height
+    and layout.cell(line, column + 2) == entry.note.wording()
+}
+
+// Whatever a row shows, the next run reads as the same correction and the same height.
+pub proof fn row_reads_back(row: [u8], entry: Entry, point: book.Point) {
+  require shows(row, 5, entry), book.is_point_in(point, row)
+  claim point.old_correction == entry.correction and point.old_height == entry.height
+
+  if entry.correction is some(amount) {
+    prove layout.text_in(row, 5) == units.signed_millimeters(amount)
+  }
+
+  if entry.height is some(amount) { prove layout.text_in(row, 6) == units.meters(amount) }
+}
 
 // Lays out a route's cells. The heading's are included, so that the columns line up.
 pub fn add_route(edit replacements: Replacements, route: Route, rows: [Entry]) {
   require rows.size == route.points.size
+  proved require route.is_in_line_order()
+  claim every number: Int {
+    if route.has_line(number) {
+      replacements.get(number) is some(text) and is_three_cells(text)
+    } else {
+      replacements.get(number) == (old replacements).get(number)
+    }
+  }
+
+  claim every at, point in route.points {
+    replacements.get(point.place.line) is some(text) and shows(text, 0, rows[at])
+  }
 
   heading = Cells {
     correction: book.headings[opening_bar],
@@ -25,21 +61,52 @@ pub fn add_route(edit replacements: Replacements, route: Route, rows: [Entry]) {
     note: book.headings[opening_bar + 2],
   }
 
-  var table: List<(Int, Cells)> = [(route.heading_line, heading)]
-  for at, point in route.points { table.push((point.place.line, cells_of(rows[at]))) }
-
-  var correction_width = 0, height_width = 0, note_width = 0
-  for (_, cells) in table {
-    correction_width = max(correction_width, cells.correction.size)
-    height_width = max(height_width, cells.height.size)
-    note_width = max(note_width, cells.note.size)
+  table = rows.map(entry => cells_of(entry))
+  var widths = Widths {
+    correction: heading.correction.size,
+    height: heading.height.size,
+    note: heading.note.size,
   }
 
-  for (line, cells) in table {
-    correction = cells.correction.pad_start(correction_width)
-    height = cells.height.pad_start(height_width)
-    replacements[line] = " {correction} | {height} | {cells.note.pad_end(note_width)} "
+  for cells in table {
+    widths.correction = max(widths.correction, cells.correction.size)
+    widths.height = max(widths.height, cells.height.size)
+    widths.note = max(widths.note, cells.note.size)
   }
+
+  replacements[route.heading_line] = heading.padded(widths)
+  for at, point in route.points {
+    invariant every number: Int {
+      if number == route.heading_line
+          or any done in 0..at { route.points[done].place.line == number } {
+        replacements.get(number) is some(text) and is_three_cells(text)
+      } else {
+        replacements.get(number) == (old replacements).get(number)
+      }
+    }
+
+    invariant every done in 0..at {
+      replacements.get(route.points[done].place.line) is some(text) and shows(text, 0, rows[done])
+    }
+
+    replacements[point.place.line] = table[at].padded(widths)
+  }
+}
+
+fn Cells.padded(self, widths: Widths) -> Text {
+  claim is_three_cells(result)
+  claim layout.cell(result, 0) == @correction
+    and layout.cell(result, 1) == @height
+    and layout.cell(result, 2) == @note
+
+  correction = @correction.pad_start(widths.correction)
+  height = @height.pad_start(widths.height)
+  note = @note.pad_end(widths.note)
+  proof padding_is_trimmed(@correction, widths.correction)
+  proof padding_is_trimmed(@height, widths.height)
+  proof padding_is_trimmed(@note, widths.note)
+  proof three_cells(" " + correction.bytes + " ", " " + height.bytes + " ", " " + note.bytes + " ")
+  " {correction} | {height} | {note} "
 }
 
 fn cells_of(entry: Entry) -> Cells {

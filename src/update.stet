@@ -1,9 +1,10 @@
 // Works out a whole run from the files' contents, without touching the files.
 import ./book { Route }
-import ./cascade
-import ./entries
+import ./cascade { Outcome }
+import ./entries { Entry }
+import ./layout
 import ./marks { Marks }
-import ./network { Mistakes }
+import ./network { Mistakes, Survey }
 import ./report { Report }
 import ./rewrite
 import ./text_file { Mistake }
@@ -16,34 +17,108 @@ pub data Plan {
 }
 
 pub fn plan(marks_file: [u8], books: [BookFile]) -> Plan {
-  (official, routes) = parse_files(marks_file, books)
-  surveys = network.link(official, routes)
+  files = parse_files(marks_file, books)
+  surveys = network.link(files.official, files.routes)
   outcomes = cascade.recalculate(surveys)
 
-  var report = Report.new(), replacements = Map<Text, rewrite.Replacements>()
+  var report = Report.new(), positions = Map<Text, Size>()
   for at, survey in surveys {
-    route = survey.route
-    rows = List.filled_by(route.points.size, point => entries.entry_for(route, outcomes[at], point))
-    report.add(surveys, outcomes, at, rows)
-    rewrite.add_route(edit replacements.get_or_insert(route.place.file, Map()), route, rows)
+    report.add(surveys, outcomes, at, entries.entries_for(survey.route, outcomes[at]))
+    positions[survey.route.name] = at
   }
 
-  new_contents = books.map(file => match replacements.get(file.name) {
-    some(cells) => rewrite.apply(file.contents, cells)
-    none => copy file.contents
+  new_contents = List.filled_by(books.size, at => {
+    fill_book(books[at], files.routes_of(at), positions, outcomes)
   })
 
   Plan { new_contents, report }
 }
 
+// The rows of the route's points show the entries that follow from its outcome.
+pub spec fn is_written(route: Route, outcome: Outcome, contents: [u8]) -> Bool {
+  every at, point in route.points {
+    any entry: Entry {
+      entries.is_entry_for(entry, route, outcome, at)
+        and rewrite.shows(layout.line_at(contents, point.place.line), 5, entry)
+    }
+  }
+}
+
+// `positions` says, by a route's name, which of the outcomes is its own.
+fn fill_book(
+  file: BookFile,
+  routes: [Route],
+  positions: Map<Text, Size>,
+  outcomes: [Outcome],
+) -> List<u8> {
+  proved require book.are_read_from(routes, file.name, file.contents)
+  claim layout.has_same_field_data(file.contents, result)
+  claim every route in routes {
+    positions.get(route.name) is some(at)
+      and at < outcomes.size
+      and is_written(route, outcomes[at], result)
+  }
+
+  var replacements: rewrite.Replacements = Map()
+  for count, route in routes {
+    invariant rewrite.are_for_rows(replacements, file.contents)
+    invariant every done in 0..count {
+      positions.get(routes[done].name) is some(at)
+        and at < outcomes.size
+        and is_laid_out(routes[done], outcomes[at], replacements)
+    }
+
+    at = positions.get(route.name) else panic("every route is in a survey")
+    rewrite.add_route(edit replacements, route, entries.entries_for(route, outcomes[at]))
+  }
+
+  rewrite.apply(file.contents, replacements)
+}
+
+spec fn is_laid_out(route: Route, outcome: Outcome, replacements: rewrite.Replacements) -> Bool {
+  every at, point in route.points {
+    replacements.get(point.place.line) is some(text) and any entry: Entry {
+      entries.is_entry_for(entry, route, outcome, at) and rewrite.shows(text, 0, entry)
+    }
+  }
+}
+
+// The routes of all the books are in one list, and each book's lie between two of the bounds.
+data Files { official: Marks, routes: List<Route>, bounds: List<Size> }
+
+fn Files.routes_of(self, book_number: Size) -> [Route] {
+  @routes[@bounds[book_number]..@bounds[book_number + 1]]
+}
+
+spec fn has_books(routes: [Route], bounds: [Size], books: [BookFile]) -> Bool {
+  bounds.size == books.size + 1
+    and bounds[books.size] == routes.size
+    and (every at, file in books {
+      bounds[at] <= bounds[at + 1] <= routes.size
+        and book.are_read_from(routes[bounds[at]..bounds[at + 1]], file.name, file.contents)
+    })
+    and every position in 0..routes.size {
+      any at in 0..books.size { bounds[at] <= position < bounds[at + 1] }
+    }
+}
+
 // Fails with the first mistake of each file that has one.
-fn parse_files(marks_file: [u8], books: [BookFile]) -> (Marks, List<Route>) {
-  var mistakes = List<Mistake>(), official: Marks = Map(), routes = List<Route>()
+fn parse_files(marks_file: [u8], books: [BookFile]) -> Files {
+  claim if succeeds { marks.are_read_from(result.official, marks_file) }
+  claim if succeeds { has_books(result.routes, result.bounds, books) }
+
+  var mistakes = List<Mistake>(), official: Marks = Map()
   { official = marks.parse(marks_file) } catch mistake { mistakes.push(mistake) }
-  for file in books {
+  var routes = List<Route>(), bounds: List<Size> = [0]
+  for at, file in books {
+    invariant if mistakes.is_empty() {
+      marks.are_read_from(official, marks_file) and has_books(routes, bounds, books[..at])
+    }
+
     routes.append(book.parse(file.name, file.contents)) catch mistake { mistakes.push(mistake) }
+    bounds.push(routes.size)
   }
 
   if not mistakes.is_empty() { fail Mistakes { all: mistakes } }
-  (official, routes)
+  Files { official, routes, bounds }
 }

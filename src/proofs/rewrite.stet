@@ -41,3 +41,28 @@ proof fn cells_around_bar(row: [u8], at: Int, number: Int) {
   parts_join(row[..at], '|', row[at + 1..])
   layout.bars_make_cells(row[..at])
 }
+
+proof fn three_cells(a: [u8], b: [u8], c: [u8]) {
+  require not a.has('|'), not b.has('|'), not c.has('|')
+  claim layout.cells(a + "|" + b + "|" + c) == [a, b, c]
+
+  parts_join(a, '|', b)
+  parts_join(a + "|" + b, '|', c)
+}
+
+proof fn padding_is_trimmed(text: [u8], width: Int) {
+  require layout.fits_cell(text)
+  claim (" " + text.pad_start(width, ' ') + " ").trim() == text
+  claim (" " + text.pad_end(width, ' ') + " ").trim() == text
+
+  padding = repeated_byte(' ', width - text.char_count())
+  spaces_are_trimmed(" " + padding, text, " ")
+  spaces_are_trimmed(" ", text, padding + " ")
+  prove " " + text.pad_start(width, ' ') + " " == (" " + padding) + text + " "
+  prove " " + text.pad_end(width, ' ') + " " == " " + text + (padding + " ")
+}
+
+proof fn spaces_are_trimmed(left: [u8], text: [u8], right: [u8]) {
+  require layout.fits_cell(text), left.all(byte => byte == ' '), right.all(byte => byte == ' ')
+  claim (left + text + right).trim() == text
+}
