@@ -40,6 +40,9 @@ pub fn recalculate(surveys: [Survey]) -> List<Outcome> {
     }
   }
 
+  // The same, in one term for callers.
+  claim are_settled(surveys, result)
+
   var outcomes = List<Outcome>()
   for at, survey in surveys {
     invariant outcomes.size == at
@@ -82,6 +85,11 @@ spec fn has_height(anchor: Anchor, height: Int, outcomes: [Outcome]) -> Bool {
     :surveyed(id) =>
       outcomes.get(id.route) is some(:adjusted(source)) and source.heights.get(id.point) == height
   }
+}
+
+pub spec fn are_settled(surveys: [Survey], outcomes: [Outcome]) -> Bool {
+  outcomes.size == surveys.size
+    and every at, survey in surveys { is_settled(survey, outcomes[at], outcomes) }
 }
 
 spec fn is_settled(survey: Survey, outcome: Outcome, outcomes: [Outcome]) -> Bool {

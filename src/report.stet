@@ -9,8 +9,8 @@ import ./units
 pub type Report {
   lines: List<Text> = [],
   routes: Int = 0,
-  out_of_tolerance: Int = 0,
-  held: Int = 0,
+  out_of_tolerance: Size = 0,
+  held: Size = 0,
   low_points: Int = 0,
 }
 
@@ -18,6 +18,8 @@ pub fn Report.new() -> Report { Report {} }
 
 // Adds the survey at this position, whose rows get these entries.
 pub fn Report.add(edit self, surveys: [Survey], outcomes: [Outcome], at: Size, rows: [Entry]) {
+  claim @has_flags() == ((old self).has_flags() or not outcomes[at].is_accepted())
+
   route = surveys[at].route
   @routes += 1
   var status = ""

@@ -12,26 +12,94 @@ import ./text_file { Mistake }
 pub data BookFile { name: Text, contents: [u8] }
 
 pub data Plan {
+  surveys: List<Survey>,
+  outcomes: List<Outcome>,       // one for each survey
   new_contents: List<List<u8>>,  // one for each book, in the order that they were given
   report: Report,
 }
 
+// The surveys are routes of these books. Each end is tied to the mark or the point that its row
+// names, and the outcomes follow from those heights.
+pub spec fn Plan.is_calculated_from(self, marks_file: [u8], books: [BookFile]) -> Bool {
+  (every survey in @surveys {
+    any file in books { book.is_read_from(survey.route, file.name, file.contents) }
+  })
+    and (any official: Marks {
+      marks.are_read_from(official, marks_file) and network.are_tied(@surveys, official)
+    })
+    and network.is_in_order(@surveys)
+    and cascade.are_settled(@surveys, @outcomes)
+}
+
+// Every row of the book belongs to one of the surveys, whose outcome the new contents show.
+pub spec fn Plan.is_shown_in(self, file: BookFile, new_contents: [u8]) -> Bool {
+  @outcomes.size == @surveys.size and every number in 1..layout.lines(file.contents).size + 1 {
+    if layout.is_row(layout.line_at(file.contents, number)) {
+      any at, survey in @surveys {
+        survey.route.has_line(number)
+          and book.is_read_from(survey.route, file.name, file.contents)
+          and is_written(survey.route, @outcomes[at], new_contents)
+      }
+    }
+  }
+}
+
 pub fn plan(marks_file: [u8], books: [BookFile]) -> Plan {
+  claim if succeeds { result.is_calculated_from(marks_file, books) }
+  claim if succeeds { result.new_contents.size == books.size }
+  claim if succeeds {
+    every at, file in books { result.is_shown_in(file, result.new_contents[at]) }
+  }
+
+  // No reading and no remark changes, so the audit never has to stop a save.
+  claim if succeeds {
+    every at, file in books {
+      layout.has_same_field_data(file.contents, result.new_contents[at])
+    }
+  }
+
+  claim if succeeds {
+    result.report.has_flags() == any outcome in result.outcomes { not outcome.is_accepted() }
+  }
+
   files = parse_files(marks_file, books)
   surveys = network.link(files.official, files.routes)
   outcomes = cascade.recalculate(surveys)
-
-  var report = Report.new(), positions = Map<Text, Size>()
-  for at, survey in surveys {
-    report.add(surveys, outcomes, at, entries.entries_for(survey.route, outcomes[at]))
-    positions[survey.route.name] = at
-  }
-
+  positions = positions_by_name(surveys)
   new_contents = List.filled_by(books.size, at => {
     fill_book(books[at], files.routes_of(at), positions, outcomes)
   })
 
-  Plan { new_contents, report }
+  report = report_on(surveys, outcomes)
+  Plan { surveys, outcomes, new_contents, report }
+}
+
+fn positions_by_name(surveys: [Survey]) -> Map<Text, Size> {
+  proved require network.have_own_names(network.routes_of(surveys))
+  claim every at, survey in surveys { result.get(survey.route.name) == at }
+
+  var positions = Map<Text, Size>()
+  for at, survey in surveys {
+    invariant every done in 0..at { positions.get(surveys[done].route.name) == done }
+
+    positions[survey.route.name] = at
+  }
+
+  positions
+}
+
+fn report_on(surveys: [Survey], outcomes: [Outcome]) -> Report {
+  require outcomes.size == surveys.size
+  claim result.has_flags() == any outcome in outcomes { not outcome.is_accepted() }
+
+  var report = Report.new()
+  for at, survey in surveys {
+    invariant report.has_flags() == any done in 0..at { not outcomes[done].is_accepted() }
+
+    report.add(surveys, outcomes, at, entries.entries_for(survey.route, outcomes[at]))
+  }
+
+  report
 }
 
 // The rows of the route's points show the entries that follow from its outcome.
