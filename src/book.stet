@@ -70,6 +70,29 @@ spec fn is_leg_between(leg: Leg, from: [u8], to: [u8]) -> Bool {
     and units.read_distance(text_in(to, 3)) == leg.distance
 }
 
+// The line is "route NAME" or "route NAME tolerance MM". Without a tolerance, that's 12 mm.
+spec fn is_title(line: [u8], name: Text, tolerance: Int) -> Bool {
+  words = line.trim().word_list()
+  words.size >= 2
+    and words[1] == name
+    and if words.size == 4 {
+      units.read_tolerance(layout.as_text(words[3])) == tolerance
+    } else {
+      words.size == 2 and tolerance == 120
+    }
+}
+
+// The route's title comes first, and it has every line from there to its end that isn't a remark.
+spec fn is_under_title(route: Route, contents: [u8]) -> Bool {
+  title = line_at(contents, route.place.line)
+  route.place.line < route.heading_line
+    and layout.has_data(title)
+    and is_title(title, route.name, route.tolerance)
+    and every number in route.place.line + 1..route.last_line() {
+      if layout.has_data(line_at(contents, number)) { route.has_line(number) }
+    }
+}
+
 pub spec fn has_row_at(contents: [u8], number: Int) -> Bool {
   2 <= number <= layout.lines(contents).size and layout.is_row(line_at(contents, number))
 }
@@ -77,6 +100,7 @@ pub spec fn has_row_at(contents: [u8], number: Int) -> Bool {
 // The route's heading and points are rows of the book, in order, and its numbers are theirs.
 pub spec fn is_read_from(route: Route, file: Str, contents: [u8]) -> Bool {
   route.place.file == file
+    and is_under_title(route, contents)
     and has_row_at(contents, route.heading_line)
     and route.is_in_line_order()
     and (every point in route.points {
@@ -170,6 +194,7 @@ fn is_row(line: Line) -> Bool { line.bytes.has('|') }
 
 fn parse_route(title: Line, table: [Line]) -> Route {
   claim if succeeds { result.place == title.place and not title.bytes.has('|') }
+  claim if succeeds { is_title(title.bytes, result.name, result.tolerance) }
   claim if succeeds { is_table_of(result, table) }
 
   (name, tolerance) = parse_title(title)
@@ -213,6 +238,10 @@ fn parse_route(title: Line, table: [Line]) -> Route {
 }
 
 fn parse_title(title: Line) -> (Text, Tolerance) {
+  claim if succeeds {
+    is_title(title.bytes, result.0, result.1) and not title.bytes.has('|')
+  }
+
   if is_row(title) {
     fail title.place.mistake("a line \"route NAME\" has to come before a table")
   }

@@ -20,8 +20,9 @@ pub spec fn cell(line: [u8], column: Int) -> [u8] {
 }
 
 // The same, as text that code can be given.
-pub spec fn text_in(line: [u8], column: Int) -> Str {
-  bytes = cell(line, column)
+pub spec fn text_in(line: [u8], column: Int) -> Str { as_text(cell(line, column)) }
+
+pub spec fn as_text(bytes: [u8]) -> Str {
   if bytes.size <= Size.max_items() and bytes.utf8() is some(text) { text } else { "" }
 }
 

@@ -27,6 +27,7 @@ pub spec fn Plan.is_calculated_from(self, marks_file: [u8], books: [BookFile]) -
     and (any official: Marks {
       marks.are_read_from(official, marks_file) and network.are_tied(@surveys, official)
     })
+    and network.have_own_names(network.routes_of(@surveys))
     and network.is_in_order(@surveys)
     and cascade.are_settled(@surveys, @outcomes)
 }

@@ -34,6 +34,8 @@ proof fn table_is_in_book(
   contents: [u8],
 ) {
   require 0 <= first < next <= lines.size, text_file.are_lines_of(lines, file, contents)
+  require text_file.has_all_data(lines, contents, layout.lines(contents).size)
+  require is_title(lines[first].bytes, route.name, route.tolerance)
   require route.place == lines[first].place, is_table_of(route, lines[first + 1..next])
   claim is_read_from(route, file, contents)
   claim lines[first].place.line < route.heading_line
