@@ -72,6 +72,12 @@ fn read_file(path: Path, name: Str) -> File {
 
 // Replaces the whole file in one step. Fails if someone has edited it since it was read.
 pub fn File.save(self, contents: [u8]) {
+  claim if succeeds {
+    any Snapshot.replace_if_unchanged(_, path, saved, _) returned _ {
+      path == @path and saved == contents
+    }
+  }
+
   if not audit.keeps_field_data(@contents(), contents) {
     panic("a reading or a remark would have changed, so the book wasn't saved")
   }

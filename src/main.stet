@@ -37,9 +37,39 @@ data NoBooks {}
 data SaveFailed { cause: io.Error, saved: Int, left: Int }
 data Summary { lines: List<Text>, has_flags: Bool }
 
+spec fn is_saved_as(book: folder.File, contents: [u8]) -> Bool {
+  book.contents() == contents
+    or any folder.File.save(file, saved) returned _ { file == book and saved == contents }
+}
+
 fn update_books(path: Path, is_dry_run: Bool) -> Summary {
   claim if is_dry_run { folder.File.save never called }
-  claim before folder.File.save(_, _) { update.plan returned _ }
+
+  // The plan is made from the marks and from all the books that were read.
+  claim before update.plan(official, given) {
+    (last folder.read_marks returned marks_file and official == marks_file.contents())
+      and last folder.read_books returned files
+      and given.size == files.size
+      and every at, file in files { given[at].contents == file.contents() }
+  }
+
+  // A book is only saved with the contents that were planned for it.
+  claim before folder.File.save(file, contents) {
+    last folder.read_books returned files
+      and last update.plan returned planned
+      and any at in 0..files.size {
+        files[at] == file and planned.new_contents.get(at) is some(own) and own == contents
+      }
+  }
+
+  // A run that finishes has saved each book that needed it, and tells whether a route is flagged.
+  claim if succeeds {
+    last folder.read_books returned files
+      and last update.plan returned planned
+      and result.has_flags == planned.report.has_flags()
+      and planned.new_contents.size == files.size
+      and (is_dry_run or every at, file in files { is_saved_as(file, planned.new_contents[at]) })
+  }
 
   _lock = folder.lock(path)
   marks = folder.read_marks(path)
@@ -56,6 +86,10 @@ fn update_books(path: Path, is_dry_run: Bool) -> Summary {
 
   var lines = plan.report.to_lines()
   for done, at in changed {
+    invariant is_dry_run or every earlier in changed[..done] {
+      is_saved_as(books[earlier], plan.new_contents[earlier])
+    }
+
     if not is_dry_run {
       books[at].save(plan.new_contents[at]) catch cause {
         fail SaveFailed { cause, saved: done, left: changed.size - done }
@@ -75,6 +109,11 @@ fn stop(exit_code: u8, message: Str) -> u8 {
 }
 
 fn main() -> u8 {
+  // Once the books have been tried, 0 means that the run finished, and flagged no route.
+  claim if result == 0 and update_books called {
+    last update_books returned summary and not summary.has_flags
+  }
+
   options = cli.read<Options>("levelbook") catch e { return cli.report(e) }
   summary = update_books(options.folder.path(), options.dry_run) catch failure {
     match failure {
