@@ -12,10 +12,10 @@ import ./text_file { Mistake }
 pub data BookFile { name: Text, contents: [u8] }
 
 pub data Plan {
-  surveys: List<Survey>,
-  outcomes: List<Outcome>,       // one for each survey
   new_contents: List<List<u8>>,  // one for each book, in the order that they were given
   report: Report,
+  surveys: ProofOnly<List<Survey>>,
+  outcomes: ProofOnly<List<Outcome>>,  // one for each survey
 }
 
 // The surveys are routes of these books. Each end is tied to the mark or the point that its row
@@ -66,13 +66,18 @@ pub fn plan(marks_file: [u8], books: [BookFile]) -> Plan {
   files = parse_files(marks_file, books)
   surveys = network.link(files.official, files.routes)
   outcomes = cascade.recalculate(surveys)
+  report = report_on(surveys, outcomes)
   positions = positions_by_name(surveys)
+
+  // The surveys hold a second copy of every route, which needn't stay while the books are written.
+  spec linked = surveys
+  _ = take surveys
+
   new_contents = List.filled_by(books.size, at => {
     fill_book(books[at], files.routes_of(at), positions, outcomes)
   })
 
-  report = report_on(surveys, outcomes)
-  Plan { surveys, outcomes, new_contents, report }
+  Plan { new_contents, report, surveys: proof_only(linked), outcomes: proof_only(outcomes) }
 }
 
 fn positions_by_name(surveys: [Survey]) -> Map<Text, Size> {
