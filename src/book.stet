@@ -61,6 +61,14 @@ pub spec fn is_point_in(point: Point, row: [u8]) -> Bool {
     and (point.design is none) == text_in(row, 4).is_empty()
     and point.old_correction == units.read_millimeters(text_in(row, 5))
     and point.old_height == units.read_meters(text_in(row, 6))
+    and may_be_overwritten(row)
+}
+
+// The three cells that this program fills hold nothing but numbers and a note of its own.
+spec fn may_be_overwritten(row: [u8]) -> Bool {
+  (text_in(row, 5).is_empty() or units.read_millimeters(text_in(row, 5)) is not none)
+    and (text_in(row, 6).is_empty() or units.read_meters(text_in(row, 6)) is not none)
+    and notes.is_wording(layout.cell(row, 7))
 }
 
 // The back reading is on the point that a leg leaves, and the rest on the one that it reaches.

@@ -59,17 +59,31 @@ pub fn Note.text(self) -> Text {
   parts.join(separator)
 }
 
+pub spec fn is_wording(text: [u8]) -> Bool {
+  any note: Note { text == note.wording() }
+}
+
 // Whether the text is a note of this program's, and not a person's remark in the wrong column.
 pub fn is_generated(text: Str) -> Bool {
-  text.is_empty() or text.split_text(separator).all(part => is_generated_part(part))
+  claim if result { is_wording(text) }
+
+  guess_note(text).text() == text
 }
 
-fn is_generated_part(part: Str) -> Bool {
-  match part.words().list() {
-    ["LOW", "by", amount, "mm"] => is_amount(amount)
-    ["error", error, "mm,", "limit", limit, "mm"] => is_amount(error) and is_amount(limit)
-    else => Flag.all.any(flag => flag.text == part)
+// Returns the note that has this text, if there is one.
+fn guess_note(text: Str) -> Note {
+  var note = Note { flag: none, shortfall: none, closure: none }
+  for part in text.split_text(separator) {
+    match part.words().list() {
+      ["LOW", "by", amount, "mm"] => note.shortfall = units.read_millimeters(amount)
+      ["error", error, "mm,", "limit", limit, "mm"] => note.closure = read_closure(error, limit)
+      else => note.flag = Flag.all.first_where(flag => flag.text == part)
+    }
   }
+
+  note
 }
 
-fn is_amount(word: Str) -> Bool { units.read_millimeters(word) is not none }
+fn read_closure(error: Str, limit: Str) -> Closure? {
+  Closure { error: try units.read_millimeters(error), limit: try units.read_millimeters(limit) }
+}

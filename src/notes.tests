@@ -14,3 +14,16 @@ test "a person's words aren't taken for a note" {
     each("sheep", "12", "LOW by some mm", "LOW by 1.0 mm; told Anna", "NOT UPDATED?")
   )
 }
+
+test "nor is a note that this program would have spelled differently" {
+  expect not is_generated(
+    each(
+      "LOW by 12 mm",
+      "LOW by +1.0 mm",
+      "LOW  by 1.0 mm",
+      "error 3.0 mm, limit 5.0 mm",
+      "LOW by 1.0 mm; LOW by 2.0 mm",
+      "LOW by 1.0 mm; NOT UPDATED",
+    )
+  )
+}

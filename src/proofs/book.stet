@@ -11,6 +11,7 @@ spec fn Row.is_split_from(self, line: Line) -> Bool {
     and @design == text_in(line.bytes, 4)
     and @correction == text_in(line.bytes, 5)
     and @height == text_in(line.bytes, 6)
+    and @note == layout.cell(line.bytes, 7)
 }
 
 spec fn is_table_of(route: Route, table: [Line]) -> Bool {
