@@ -1,8 +1,9 @@
 // These tests run the real main on a simulated machine.
+import file_details
 import sim
 import server/scenarios {
-  CommandResult, check_all_or_nothing, check_concurrent, read_file, run_command, start_command,
-  write_file,
+  CommandResult, check_all_or_nothing, check_concurrent, read_file, run_command, main_host,
+  start_command, write_file,
 }
 import ./samples { flat_route, route }
 
@@ -87,6 +88,35 @@ test "hidden files and other files aren't books" with scenarios {
   with_dike(() => {
     write_file("dike/{each(".#main.book", "2026/.x.book", ".old/x.book", "main.book~")}", "junk")
     expect run_command("dike").exit_code == 0
+  })
+}
+
+test "a book is found whatever its folder is called" with scenarios {
+  with_dike(() => {
+    name = "dike/{each("old.book", "a.b/c/d")}/twig.book"
+    write_file(name, flat_route("twig", ["Q", "A"]))
+    expect run_command("dike").exit_code == 0
+    expect read_file(name)?.contains("| 0.0005 |") == true
+  })
+}
+
+fn set_mode(path: Path, mode: Int) {
+  main_host().edit_disk(disk => {
+    with Fs, Disk, FileInfo, FileControl = edit disk {
+      file_details.chmod(path, mode) catch e { panic("{e}") }
+    }
+  })
+}
+
+test "a book or a folder that can't be read stops the run" with scenarios {
+  with_dike(() => {
+    path: Path = each("dike/2026", "dike/2026/spur.book")
+    set_mode(path, 0)
+    expect run_command("dike")
+      == CommandResult { exit_code: 2, stderr: "levelbook: {path.display()}: access is denied\n" }
+
+    set_mode(path, 0o700)
+    expect is_untouched()
   })
 }
 

@@ -134,6 +134,30 @@ fn expected_cells(blank: [u8], rows: [Row]) -> List<List<Text>> {
   lines
 }
 
+fn low_points(sketches: [Sketch], tables: [List<Row>]) -> List<Text> {
+  var lines = List<Text>()
+  for number, rows in tables {
+    for at, row in rows {
+      (flag, some(rest)) = row.note.cut_text("LOW by ") else continue
+      name = point_names(sketches, number)[at]
+      caution = if flag.is_empty() { "" } else { " ({flag.trim_suffix("; ")})" }
+      lines.push("{number}:{at + 3}:   {name} is {rest.cut(';').0} below design height{caution}")
+    }
+  }
+
+  lines
+}
+
+fn summary(tables: [List<Row>]) -> Text {
+  routes = tables.size.with_noun("route", "routes")
+  flagged = tables.count(rows => rows[0].note.starts_with("OUT"))
+  held = tables.count(rows => rows[0].note.starts_with("NOT"))
+  low = tables
+    .sum(rows => rows.count(row => row.note.contains("LOW")))
+    .with_noun("crest point", "crest points")
+  "{routes}, {flagged} out of tolerance, {held} not updated; {low} below design height"
+}
+
 test "a series of revisions matches the model" (
   sketches: Sketches,
   first: Official,
@@ -160,5 +184,29 @@ test "a series of revisions matches the model" (
     has_flags =
       tables.any(rows => rows[0].note.starts_with("OUT") or rows[0].note.starts_with("NOT"))
     expect plan.report.has_flags() == has_flags
+
+    report = plan.report.to_lines()
+    expect report.filter(line => line.contains(":   ")).sorted()
+      == low_points(sketches, tables).sorted()
+    expect report.last() == summary(tables)
   }
+}
+
+test "it makes no difference if the routes share a book, with remarks and CR LF" (
+  sketches: Sketches,
+  official: Official,
+) {
+  marks = "A|{decimal(official.a, 4)}\nB|{decimal(official.b, 4)}"
+  books = List.filled_by(sketches.size, number => blank_book(sketches, number))
+  files = List.filled_by(books.size, at => BookFile { name: "{at}", contents: books[at] })
+  expected = bound_together(update.plan(marks, files).new_contents)
+
+  for contents in [bound_together(books), expected] {
+    expect update.plan(marks, [BookFile { name: "all", contents }]).new_contents == [expected]
+  }
+}
+
+// One book, in which each route comes before those that it depends on.
+fn bound_together(books: [List<u8>]) -> List<u8> {
+  books.reversed().flat_map(book => book.replace("\n", "\r\n # P|1|2|3|4|5|6|7|struck out\r\n\r\n"))
 }

@@ -50,3 +50,26 @@ test "routes can't take their heights from each other" {
     flat_route("t", ["P", "R", "B"]),
   ]) == ["b:1: the route r depends on its own heights: r -> s -> t -> r"]
 }
+
+// The claims of `link` would still hold if it refused everything. Here each end of three routes is
+// the mark (3) or the point of any of the routes, in every combination.
+test "routes are refused just when they depend on each other in a circle" {
+  for choice in 0..4.pow(6) {
+    sources = List.filled_by(3, at => [choice / 16.pow(at) % 4, choice / 16.pow(at) / 4 % 4])
+    var is_known = [false, false, false, true]
+    for _ in 0..3 {
+      for at, ends in sources { is_known[at] = is_known[ends[0]] and is_known[ends[1]] }
+    }
+
+    names: List<Text> = ["P0", "P1", "P2", "A"]
+    mistakes = mistakes_in(List.filled_by(3, at => {
+      flat_route("r{at}", [names[sources[at][0]], names[at], names[sources[at][1]]])
+    }))
+
+    if is_known.has(false) {
+      expect mistakes is [only] and only.contains("depends on its own heights")
+    } else {
+      expect mistakes.is_empty()
+    }
+  }
+}
