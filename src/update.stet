@@ -1,4 +1,6 @@
 // Works out a whole run from the files' contents, without touching the files.
+part proofs/update
+
 import ./book { Route }
 import ./cascade { Outcome }
 import ./entries { Entry }
@@ -20,7 +22,7 @@ pub data Plan {
 
 // The surveys are routes of these books. Each end is tied to the mark or the point that its row
 // names, and the outcomes follow from those heights.
-pub spec fn Plan.is_calculated_from(self, marks_file: [u8], books: [BookFile]) -> Bool {
+spec fn Plan.is_calculated_from(self, marks_file: [u8], books: [BookFile]) -> Bool {
   (every survey in @surveys {
     any file in books { book.is_read_from(survey.route, file.name, file.contents) }
   })
@@ -33,13 +35,18 @@ pub spec fn Plan.is_calculated_from(self, marks_file: [u8], books: [BookFile]) -
 }
 
 // Every row of the book belongs to one of the surveys, whose outcome the new contents show.
-pub spec fn Plan.is_shown_in(self, file: BookFile, new_contents: [u8]) -> Bool {
-  @outcomes.size == @surveys.size and every number in 1..layout.lines(file.contents).size + 1 {
+spec fn shows_outcomes(
+  file: BookFile,
+  surveys: [Survey],
+  outcomes: [Outcome],
+  new_contents: [u8],
+) -> Bool {
+  outcomes.size == surveys.size and every number in 1..layout.lines(file.contents).size + 1 {
     if layout.is_row(layout.line_at(file.contents, number)) {
-      any at, survey in @surveys {
+      any at, survey in surveys {
         survey.route.has_line(number)
           and book.is_read_from(survey.route, file.name, file.contents)
-          and is_written(survey.route, @outcomes[at], new_contents)
+          and is_written(survey.route, outcomes[at], new_contents)
       }
     }
   }
@@ -49,7 +56,9 @@ pub fn plan(marks_file: [u8], books: [BookFile]) -> Plan {
   claim if succeeds { result.is_calculated_from(marks_file, books) }
   claim if succeeds { result.new_contents.size == books.size }
   claim if succeeds {
-    every at, file in books { result.is_shown_in(file, result.new_contents[at]) }
+    every at, file in books {
+      shows_outcomes(file, result.surveys, result.outcomes, result.new_contents[at])
+    }
   }
 
   // No reading and no remark changes, so the audit never has to stop a save.
@@ -76,6 +85,14 @@ pub fn plan(marks_file: [u8], books: [BookFile]) -> Plan {
   new_contents = List.filled_by(books.size, at => {
     fill_book(books[at], files.routes_of(at), positions, outcomes)
   })
+
+  prove every at, file in books { shows_outcomes(file, linked, outcomes, new_contents[at]) } by {
+    prove every route in files.routes_of(at) {
+      any survey in linked { survey.route == route }
+    }
+
+    book_is_filled(file, files.routes_of(at), linked, positions, outcomes, new_contents[at])
+  }
 
   Plan { new_contents, report, surveys: proof_only(linked), outcomes: proof_only(outcomes) }
 }
@@ -109,7 +126,7 @@ fn report_on(surveys: [Survey], outcomes: [Outcome]) -> Report {
 }
 
 // The rows of the route's points show the entries that follow from its outcome.
-pub spec fn is_written(route: Route, outcome: Outcome, contents: [u8]) -> Bool {
+spec fn is_written(route: Route, outcome: Outcome, contents: [u8]) -> Bool {
   every at, point in route.points {
     any entry: Entry {
       entries.is_entry_for(entry, route, outcome, at)
@@ -127,11 +144,7 @@ fn fill_book(
 ) -> List<u8> {
   proved require book.are_read_from(routes, file.name, file.contents)
   claim layout.has_same_field_data(file.contents, result)
-  claim every route in routes {
-    positions.get(route.name) is some(at)
-      and at < outcomes.size
-      and is_written(route, outcomes[at], result)
-  }
+  claim every route in routes { is_filled(route, positions, outcomes, result) }
 
   var replacements: rewrite.Replacements = Map()
   for count, route in routes {
@@ -149,31 +162,11 @@ fn fill_book(
   rewrite.apply(file.contents, replacements)
 }
 
-spec fn is_laid_out(route: Route, outcome: Outcome, replacements: rewrite.Replacements) -> Bool {
-  every at, point in route.points {
-    replacements.get(point.place.line) is some(text) and any entry: Entry {
-      entries.is_entry_for(entry, route, outcome, at) and rewrite.shows(text, 0, entry)
-    }
-  }
-}
-
 // The routes of all the books are in one list, and each book's lie between two of the bounds.
 data Files { official: Marks, routes: List<Route>, bounds: List<Size> }
 
 fn Files.routes_of(self, book_number: Size) -> [Route] {
   @routes[@bounds[book_number]..@bounds[book_number + 1]]
-}
-
-spec fn has_books(routes: [Route], bounds: [Size], books: [BookFile]) -> Bool {
-  bounds.size == books.size + 1
-    and bounds[books.size] == routes.size
-    and (every at, file in books {
-      bounds[at] <= bounds[at + 1] <= routes.size
-        and book.are_read_from(routes[bounds[at]..bounds[at + 1]], file.name, file.contents)
-    })
-    and every position in 0..routes.size {
-      any at in 0..books.size { bounds[at] <= position < bounds[at + 1] }
-    }
 }
 
 // Fails with the first mistake of each file that has one.

@@ -1,0 +1,51 @@
+// How the claims of each step add up to those of `plan`.
+part of update
+
+spec fn is_laid_out(route: Route, outcome: Outcome, replacements: rewrite.Replacements) -> Bool {
+  every at, point in route.points {
+    replacements.get(point.place.line) is some(text) and any entry: Entry {
+      entries.is_entry_for(entry, route, outcome, at) and rewrite.shows(text, 0, entry)
+    }
+  }
+}
+
+spec fn has_books(routes: [Route], bounds: [Size], books: [BookFile]) -> Bool {
+  bounds.size == books.size + 1
+    and bounds[books.size] == routes.size
+    and (every at, file in books {
+      bounds[at] <= bounds[at + 1] <= routes.size
+        and book.are_read_from(routes[bounds[at]..bounds[at + 1]], file.name, file.contents)
+    })
+    and every position in 0..routes.size {
+      any at in 0..books.size { bounds[at] <= position < bounds[at + 1] }
+    }
+}
+
+spec fn is_filled(
+  route: Route,
+  positions: Map<Text, Size>,
+  outcomes: [Outcome],
+  contents: [u8],
+) -> Bool {
+  positions.get(route.name) is some(at)
+    and at < outcomes.size
+    and is_written(route, outcomes[at], contents)
+}
+
+proof fn book_is_filled(
+  file: BookFile,
+  routes: [Route],
+  surveys: [Survey],
+  positions: Map<Text, Size>,
+  outcomes: [Outcome],
+  filled: [u8],
+) {
+  require book.are_read_from(routes, file.name, file.contents), outcomes.size == surveys.size
+  require every route in routes {
+    any survey in surveys { survey.route == route }
+  }
+
+  require every at, survey in surveys { positions.get(survey.route.name) == at }
+  require every route in routes { is_filled(route, positions, outcomes, filled) }
+  claim shows_outcomes(file, surveys, outcomes, filled)
+}
