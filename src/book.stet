@@ -166,7 +166,6 @@ pub fn parse(file: Str, contents: [u8]) -> List<Route> {
   lines = text_file.data_lines(file, contents)
   var routes = List<Route>(), first = 0
   while first < lines.size {
-    invariant 0 <= first <= lines.size
     invariant every route in routes { is_read_from(route, file, contents) }
     invariant are_apart(routes)
     invariant if first < lines.size {
@@ -191,8 +190,6 @@ pub fn parse(file: Str, contents: [u8]) -> List<Route> {
     if layout.is_row(line_at(contents, number)) {
       line_at(contents, number).has('|') and layout.has_data(line_at(contents, number))
     }
-  } by {
-    layout.row_has_data(line_at(contents, number))
   }
 
   routes
@@ -220,13 +217,6 @@ fn parse_route(title: Line, table: [Line]) -> Route {
   var points = List<Point>(), legs = List<Leg>()
   for at, row in rows {
     invariant points.size == at and legs.size == max(at - 1, 0)
-    invariant every done, point in points {
-      point.place == table[done + 1].place and is_point_in(point, table[done + 1].bytes)
-    }
-
-    invariant every done, leg in legs {
-      is_leg_between(leg, table[done + 1].bytes, table[done + 2].bytes)
-    }
 
     is_first = at == 0
     is_last = at == rows.size - 1
@@ -274,7 +264,6 @@ fn parse_title(title: Line) -> (Text, Tolerance) {
 fn has_every_column(line: Line) -> Bool {
   claim result == (layout.cells(line.bytes).size > 8)
 
-  proof layout.bars_make_cells(line.bytes)
   line.bytes.count(byte => byte == '|') >= headings.size
 }
 

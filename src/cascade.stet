@@ -45,7 +45,6 @@ pub fn recalculate(surveys: [Survey]) -> List<Outcome> {
 
   var outcomes = List<Outcome>()
   for at, survey in surveys {
-    invariant outcomes.size == at
     invariant every done in 0..at { is_settled(surveys[done], outcomes[done], outcomes) }
 
     outcomes.push(outcome_of(survey, outcomes))

@@ -53,11 +53,3 @@ pub spec fn is_refilled(before: [u8], after: [u8]) -> Bool {
     and cells(after).size == cells(before).size
     and every at, kept in cells(before) { 5 <= at <= 7 or cells(after)[at] == kept }
 }
-
-pub proof fn bars_make_cells(line: [u8]) {
-  claim cells(line).size == line.count(byte => byte == '|') + 1
-}
-
-pub proof fn row_has_data(line: [u8]) {
-  claim if is_row(line) { line.has('|') and has_data(line) }
-}

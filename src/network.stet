@@ -129,7 +129,6 @@ fn naming_mistakes(official: Marks, routes: [Route]) -> List<Mistake> {
   var mistakes = List<Mistake>(), first_uses = Map<Text, text_file.Place>()
   for at, route in routes {
     invariant every done in 0..at { first_uses.has(routes[done].name) }
-    invariant if mistakes.is_empty() { have_own_names(routes[..at]) }
 
     if first_uses.get(route.name) is some(first) {
       mistakes.push(route.place.mistake("there's already a route {route.name}, at {first}"))
@@ -321,7 +320,6 @@ fn rearrange(surveys: [Survey], order: [Int]) -> List<Survey> {
     })
   }
 
-  prove every at, survey in surveys { sorted[positions[at]].route == survey.route }
   sorted
 }
 
@@ -341,7 +339,6 @@ fn invert(order: [Int]) -> List<Int> {
 
   var positions = List.filled(order.size, 0)
   for position, at in order {
-    invariant positions.size == order.size
     invariant every done in 0..position {
       0 <= positions[order[done]] < order.size and order[positions[order[done]]] == order[done]
     }
@@ -349,7 +346,6 @@ fn invert(order: [Int]) -> List<Int> {
     positions[at] = position
   }
 
-  prove every at, position in positions { 0 <= position < order.size and order[position] == at }
   proof pigeonhole_in_range(positions, position => position, 0, order.size)
   positions
 }

@@ -61,7 +61,6 @@ pub fn data_lines(file: Str, contents: [u8]) -> List<Line> {
       whole_line
     }
 
-    prove unmarked == layout.line_at(contents, index + 1)
     bytes = unmarked.trim()
 
     // An editor would show a new line there, which would be taken for part of a remark.
@@ -95,9 +94,7 @@ pub fn Line.cells(self, count: Size) -> List<Text> {
 
   var cells = List<Text>()
   for cell in @bytes.split('|') {
-    invariant cells.size <= count and cells.size <= layout.cells(@bytes).size
     invariant _rest.remaining() == layout.cells(@bytes)[cells.size..]
-    invariant every column, text in cells { text == layout.cell(@bytes, column) }
 
     if cells.size == count { break }
     cells.push(@decode(cell.trim()))

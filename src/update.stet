@@ -87,10 +87,6 @@ pub fn plan(marks_file: [u8], books: [BookFile]) -> Plan {
   })
 
   prove every at, file in books { shows_outcomes(file, linked, outcomes, new_contents[at]) } by {
-    prove every route in files.routes_of(at) {
-      any survey in linked { survey.route == route }
-    }
-
     book_is_filled(file, files.routes_of(at), linked, positions, outcomes, new_contents[at])
   }
 
@@ -102,11 +98,7 @@ fn positions_by_name(surveys: [Survey]) -> Map<Text, Size> {
   claim every at, survey in surveys { result.get(survey.route.name) == at }
 
   var positions = Map<Text, Size>()
-  for at, survey in surveys {
-    invariant every done in 0..at { positions.get(surveys[done].route.name) == done }
-
-    positions[survey.route.name] = at
-  }
+  for at, survey in surveys { positions[survey.route.name] = at }
 
   positions
 }
@@ -117,8 +109,6 @@ fn report_on(surveys: [Survey], outcomes: [Outcome]) -> Report {
 
   var report = Report.new()
   for at, survey in surveys {
-    invariant report.has_flags() == any done in 0..at { not outcomes[done].is_accepted() }
-
     report.add(surveys, outcomes, at, entries.entries_for(survey.route, outcomes[at]))
   }
 

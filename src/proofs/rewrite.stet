@@ -24,10 +24,6 @@ proof fn splice_keeps_cells(row: [u8], opening: Int, text: [u8], closing: Int) {
 
   cells_around_bar(row, opening, 5)
   cells_around_bar(row, closing, 8)
-  parts_join(text, '|', row[closing + 1..])
-  parts_join(row[..opening], '|', text + ['|'] + row[closing + 1..])
-  prove row[..=opening] + text + row[closing..]
-    == row[..opening] + ['|'] + (text + ['|'] + row[closing + 1..])
 }
 
 proof fn cells_around_bar(row: [u8], at: Int, number: Int) {
@@ -37,17 +33,11 @@ proof fn cells_around_bar(row: [u8], at: Int, number: Int) {
   claim layout.cells(row[at + 1..]) == layout.cells(row)[number..]
 
   prove row == row[..at] + ['|'] + row[at + 1..]
-
-  parts_join(row[..at], '|', row[at + 1..])
-  layout.bars_make_cells(row[..at])
 }
 
 proof fn three_cells(a: [u8], b: [u8], c: [u8]) {
   require not a.has('|'), not b.has('|'), not c.has('|')
   claim layout.cells(a + "|" + b + "|" + c) == [a, b, c]
-
-  parts_join(a, '|', b)
-  parts_join(a + "|" + b, '|', c)
 }
 
 proof fn padding_is_trimmed(text: [u8], width: Int) {
@@ -57,8 +47,6 @@ proof fn padding_is_trimmed(text: [u8], width: Int) {
 
   padding = repeated_byte(' ', width - text.char_count())
   spaces_are_trimmed(" " + padding, text, " ")
-  spaces_are_trimmed(" ", text, padding + " ")
-  prove " " + text.pad_start(width, ' ') + " " == (" " + padding) + text + " "
   prove " " + text.pad_end(width, ' ') + " " == " " + text + (padding + " ")
 }
 
