@@ -109,9 +109,15 @@ fn stop(exit_code: u8, message: Str) -> u8 {
 }
 
 fn main() -> u8 {
-  // Once the books have been tried, 0 means that the run finished, and flagged no route.
-  claim if result == 0 and update_books called {
-    last update_books returned summary and not summary.has_flags
+  claim before update_books(_, is_dry_run) {
+    last cli.read<Options>(_, _, _, _, _) returned given and is_dry_run == given.dry_run
+  }
+
+  // After a valid command line, 0 means that the run finished, and flagged no route.
+  claim if result == 0 {
+    after cli.read<Options>(_, _, _, _, _) returned _ {
+      last update_books returned summary and not summary.has_flags
+    }
   }
 
   options = cli.read<Options>("levelbook") catch e { return cli.report(e) }
