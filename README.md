@@ -73,27 +73,48 @@ visible in FOLDER. To have such a link passed over, start its name with a dot.
 
 ## What's proved, checked and tested
 
-**Proved,** of the calculation, whenever it returns:
-- A route's corrections cancel its closing error exactly. Its heights follow from the readings and
-  the corrections, and run from the one known height to the other.
-- Up to any point, the corrections add up to within 0.05 mm of that point's exact share by distance.
-  No correction makes the error worse, and a route that closes gets none.
-- A route is within tolerance just when its error is no more than the formula allows.
-- A survey is recalculated just when both its ends are official marks, or points of recalculated
-  routes within tolerance, and it then uses their new heights. Any other keeps its numbers.
-- A row is flagged just when its route is outside tolerance or not updated. It has a crest note, with
-  the right amount, just when its height is below its design height.
+The proofs run from the bytes that are read to the bytes that are saved. They cover a run that
+doesn't refuse its input or panic. Their two ends are `plan` in src/update.stet and `update_books` in
+src/main.stet, and src/layout.stet says what they mean by a line, a cell and a remark.
 
-It's also proved that a dry run saves no book, and that none is saved unless the calculation has
-succeeded.
+**Proved:**
+- *Reading.* Every row of a book is in a route, and the marks are just those in `marks.txt`.
+  Each name and number comes from its own column, and the tolerance from the route's title.
+- *Linking.* Every route is calculated once, after those that it depends on. Each end is tied to the
+  official mark that its row names, or else to the one point in all the books that it names.
+- *Following.* A survey is recalculated just when both its ends are official marks, or points of
+  recalculated routes within tolerance, and it then uses their new heights. Any other keeps its
+  numbers.
+- *Adjusting.* In every recalculated route, the corrections cancel the closing error exactly. The
+  heights follow from the readings and the corrections, from the one known height to the other. Up
+  to any point, the corrections add up to within 0.05 mm of that point's exact share by distance. No
+  correction makes the error worse, and a route that closes gets none.
+- *Flagging.* A route is within tolerance just when its error is no more than the formula allows. A
+  row is flagged just when its route is outside tolerance or not updated. It has a crest note, with
+  the right amount, just when it has a height below its design height.
+- *Writing.* Each point's row gets that point's correction, height and note. If a later run reads the
+  row, it gets the same two numbers.
+- *Your data.* Nothing in a book changes but the `corr mm`, `height` and `note` cells of its rows. In
+  a point's row, those held only numbers and a note in the program's exact words.
+- *Saving.* A book is only saved with the contents that were worked out for it, and only after all
+  have been worked out. A dry run saves none. Any other run that exits with 0, apart from `--help`,
+  has saved every book that it read and that needed a change, and has flagged no route.
 
-**Checked on every save:** the new book differs from the old one only in the program's three columns.
-It's proved that no save skips this check. The check itself is only tested.
+**Also checked on every save,** by separate code: nothing changes but those three cells. It's proved
+that the check permits just that, and that no save skips it.
 
-**Only tested:** reading the files, finding the point that a name means, ordering the routes, passing
-each step's results to the next, writing the numbers and notes into their rows, and the report. Whole
-runs are compared with a plain model, on generated networks. Kills, power cuts, failing disks and two
-runs at once are simulated.
+**Only tested:**
+- Finding the books in the folder, refusing links, and replacing a file safely. Kills, power cuts,
+  failing disks and two runs at once are simulated.
+- That correct files are accepted, including those that the program wrote. The proofs would still
+  hold if it refused them.
+- That a typed number such as `1.523` is read at its value. The claims use the program's own readers
+  of numbers, which are only proved right for heights and corrections as the program spells them.
+- The other mistakes that are refused, such as a wrong heading or a route through an official mark.
+- Which way a tie is rounded, the heading's three cells, and how the columns line up.
+- The report, the messages, and which of the exit codes 1, 2 and 3 is given.
+
+Whole runs are also compared with a plain model, on generated networks.
 
 Each book is replaced in one step, but not all books together: after a crash some may be old and
 some new, and the next run finishes the work. If someone saves a book during a run, the run stops
