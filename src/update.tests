@@ -40,6 +40,25 @@ test "a revision beyond tolerance leaves the dependent heights, and taking it ba
   expect plan_for("A|0\nB|0.002", revised.new_contents).new_contents == before
 }
 
+test "a route stays flagged as outside tolerance while it waits for another" {
+  blunder = route("loop", ["P|1.5", "Q|1.5|1.5|50", "P||1.0|50"])
+  var books = plan_for("A|0\nB|0.002", [copy blunder.bytes, new_books()[1]]).new_contents
+  expect books[0].utf8_lossy().count("OUT OF TOLERANCE") == 3
+
+  for _ in 0..2 {
+    waiting = plan_for("A|0\nB|-0.010", books)
+    books = waiting.new_contents
+    expect books[0].contains("| -0.2490 |")
+    expect books[0].utf8_lossy().count("NOT UPDATED") == 3
+    expect books[0].utf8_lossy().count("OUT OF TOLERANCE") == 3
+    expect waiting.report.to_lines()[1]
+      == "b0:1: route loop: OUT OF TOLERANCE and NOT UPDATED; it gets no height from main"
+  }
+
+  books[0] = books[0].replace("|1.0|", "|1.5|")
+  expect not plan_for("A|0\nB|0.002", books).new_contents[0].contains("OUT OF TOLERANCE")
+}
+
 test "each file's first mistake is reported" {
   books = [copy "oops\nagain".bytes, new_books()[1], copy "route r".bytes]
   _ = plan_for("A", books) catch Mistakes(found) {
