@@ -14,6 +14,7 @@ pub data Point {
   design: Level?,       // only a crest point has one
   old_correction: Written?,
   old_height: Written?,
+  was_out_of_tolerance: Bool,  // whether the row's note says so of those two numbers
 }
 
 pub data Route {
@@ -61,6 +62,7 @@ pub spec fn is_point_in(point: Point, row: [u8]) -> Bool {
     and (point.design is none) == text_in(row, 4).is_empty()
     and point.old_correction == units.read_millimeters(text_in(row, 5))
     and point.old_height == units.read_meters(text_in(row, 6))
+    and point.was_out_of_tolerance == notes.is_warning(layout.cell(row, 7))
     and may_be_overwritten(row)
 }
 
@@ -323,6 +325,7 @@ fn parse_point(row: Row, is_end: Bool) -> Point {
     },
     old_correction: parse_old_correction(row),
     old_height: parse_old_height(row),
+    was_out_of_tolerance: row.note.starts_with(notes.Flag.out_of_tolerance.text),
   }
 }
 

@@ -38,6 +38,7 @@ test "a book's routes are read around its remarks" {
     design: 35_000,
     old_correction: -2,
     old_height: 34_568,
+    was_out_of_tolerance: false,
   }
 
   expect spur.tolerance == 120

@@ -10,7 +10,7 @@ pub data Entry { correction: Tenths?, height: Tenths?, note: Note }
 pub spec fn is_entry_for(entry: Entry, route: Route, outcome: Outcome, at: Int) -> Bool {
   0 <= at < route.points.size
     and has_numbers_of(entry, route.points[at], outcome, at)
-    and has_flag_of(entry.note, outcome)
+    and has_flag_of(entry.note, route.points[at], outcome)
     and has_closure_of(entry.note, outcome, is_last: at == route.legs.size)
     and has_crest_note(entry, route.points[at].design)
 }
@@ -29,8 +29,16 @@ spec fn has_numbers_of(entry: Entry, point: Point, outcome: Outcome, at: Int) ->
   }
 }
 
-spec fn has_flag_of(note: Note, outcome: Outcome) -> Bool {
-  (note.flag == :not_updated) == (outcome is :held) and (note.flag is none) == outcome.is_accepted()
+// Numbers from a route outside tolerance have that flag for as long as they're in the book.
+spec fn has_flag_of(note: Note, point: Point, outcome: Outcome) -> Bool {
+  is_unreliable = if outcome is :held {
+    point.was_out_of_tolerance
+  } else {
+    not outcome.is_accepted()
+  }
+
+  (note.flag is some(:not_updated | :both)) == (outcome is :held)
+    and (note.flag is some(:out_of_tolerance | :both)) == is_unreliable
 }
 
 // The last row of a recalculated route, and no other, states its closing error and its limit.

@@ -85,7 +85,8 @@ fn model_run(sketches: [Sketch], official: Official, edit tables: List<List<Row>
 
     (some(start), some(end)) = (known.get(names[0]), known.get(names[steps.size])) else {
       for at, edit row in tables[number] {
-        row.note = note("NOT UPDATED", designs[at], row.height, "")
+        warning = if row.note.contains("OUT OF TOLERANCE") { "OUT OF TOLERANCE and " } else { "" }
+        row.note = note("{warning}NOT UPDATED", designs[at], row.height, "")
       }
 
       continue
@@ -150,8 +151,8 @@ fn low_points(sketches: [Sketch], tables: [List<Row>]) -> List<Text> {
 
 fn summary(tables: [List<Row>]) -> Text {
   routes = tables.size.with_noun("route", "routes")
-  flagged = tables.count(rows => rows[0].note.starts_with("OUT"))
-  held = tables.count(rows => rows[0].note.starts_with("NOT"))
+  held = tables.count(rows => rows[0].note.contains("NOT"))
+  flagged = tables.count(rows => rows[0].note.contains("OUT") and not rows[0].note.contains("NOT"))
   low = tables
     .sum(rows => rows.count(row => row.note.contains("LOW")))
     .with_noun("crest point", "crest points")

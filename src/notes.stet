@@ -5,6 +5,7 @@ import ./units { Tenths }
 pub table Flag     | text: Str {
   out_of_tolerance | "OUT OF TOLERANCE"
   not_updated      | "NOT UPDATED"
+  both             | "OUT OF TOLERANCE and NOT UPDATED"
 }
 
 pub data Closure { error: Tenths, limit: Tenths }
@@ -17,11 +18,15 @@ pub data Note {
 
 const separator = "; "
 
+// Whether a note warns that the numbers beside it come from a route outside tolerance.
+pub spec fn is_warning(text: [u8]) -> Bool { text.starts_with("OUT OF TOLERANCE") }
+
 // What a note says, word for word.
 pub spec fn Note.wording(self) -> [u8] {
   flag: [u8] = match @flag {
     some(:out_of_tolerance) => "OUT OF TOLERANCE"
     some(:not_updated) => "NOT UPDATED"
+    some(:both) => "OUT OF TOLERANCE and NOT UPDATED"
     none => ""
   }
 

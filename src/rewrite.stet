@@ -27,10 +27,11 @@ pub spec fn shows(line: [u8], column: Int, entry: Entry) -> Bool {
     and layout.cell(line, column + 2) == entry.note.wording()
 }
 
-// Whatever a row shows, the next run reads as the same correction and the same height.
+// Whatever a row shows, the next run reads as the same correction, height and tolerance flag.
 pub proof fn row_reads_back(row: [u8], entry: Entry, point: book.Point) {
   require shows(row, 5, entry), book.is_point_in(point, row)
   claim point.old_correction == entry.correction and point.old_height == entry.height
+  claim point.was_out_of_tolerance == (entry.note.flag is some(:out_of_tolerance | :both))
 
   if entry.correction is some(amount) {
     prove layout.text_in(row, 5) == units.signed_millimeters(amount)
