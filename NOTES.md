@@ -11,6 +11,7 @@ SPEC.md leaves these open. Each is followed by what the program does until the o
   compared with their design heights. Each of its rows is flagged.
 - **What happens to a survey that depends on such a route?** It keeps the heights that it had, even
   if its other end is a revised mark. Each of its rows says so, and it supplies no heights either.
+  Its own closing error isn't judged meanwhile, even if it's a loop, whose error needs no height.
 - **Which survey counts if several measured the same point?** The program doesn't guess. A route
   that starts or ends there has to name the route that it takes the height from.
 - **May a route pass through an official mark?** No, since that mark would have two heights. The
@@ -24,7 +25,8 @@ SPEC.md leaves these open. Each is followed by what the program does until the o
 2. The corrections along a route cancel its closing error exactly, in tenths of a millimeter, so the
    route ends on the known height.
 3. Each stretch of a route takes a share of the closing error in proportion to its distance.
-4. A route outside tolerance is flagged, and no other survey gets a new height from it.
+4. A route outside tolerance is flagged for as long as those heights are in its book, and no other
+   survey gets a new height from it.
 5. A survey that starts or ends on a recalculated point uses that point's new height.
 6. Every crest point below its design height has a note, and no other point has one.
 7. A mistake in my files changes no book, and a crash never leaves half a book.
@@ -49,5 +51,6 @@ SPEC.md leaves these open. Each is followed by what the program does until the o
 - An unknown or ambiguous point, a name that two routes or two marks share, and routes that depend on
   each other in a circle are mistakes, which stop the whole run. So is a folder with no books.
 - Each file's first mistake is reported. Once all can be read, so is every mistake in the names.
-- The report lists a route after those that it depends on.
+- The report lists a route after those that it depends on. Its last line counts a route with both
+  flags as not updated, and counts a low crest point once for each row that gives its design height.
 - A second run on the same folder waits for the first.

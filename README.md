@@ -66,6 +66,7 @@ A book has any number of routes, each with a title, this heading, and a row for 
 | `LOW by 31.8 mm` | The height in this row is that far below the design height. |
 | `OUT OF TOLERANCE` | The route's closing error is too large. Don't rely on these heights. No other survey gets them. |
 | `NOT UPDATED` | The route depends on one that's outside tolerance, directly or through others. Its numbers are the old ones. |
+| `OUT OF TOLERANCE and NOT UPDATED` | The same, and the route was outside tolerance itself when it got those numbers. Don't rely on them. |
 
 Hidden files and folders are passed over. Links aren't followed, so one that could leave a survey
 out stops the run: a book that's a link, and any link whose target isn't a relative path to something
@@ -90,10 +91,11 @@ src/main.stet, and src/layout.stet says what they mean by a line, a cell and a r
   to any point, the corrections add up to within 0.05 mm of that point's exact share by distance. No
   correction makes the error worse, and a route that closes gets none.
 - *Flagging.* A route is within tolerance just when its error is no more than the formula allows. A
-  row is flagged just when its route is outside tolerance or not updated. It has a crest note, with
-  the right amount, just when it has a height below its design height.
+  row is flagged just when its route is outside tolerance or not updated, and old numbers keep their
+  `OUT OF TOLERANCE`. A row has a crest note, with the right amount, just when it has a height below
+  its design height.
 - *Writing.* Each point's row gets that point's correction, height and note. If a later run reads the
-  row, it gets the same two numbers.
+  row, it gets the same two numbers and the same `OUT OF TOLERANCE`.
 - *Your data.* Nothing in a book changes but the `corr mm`, `height` and `note` cells of its rows. In
   a point's row, those held only numbers and a note in the program's exact words.
 - *Saving.* A book is only saved with the contents that were worked out for it, and only after all

@@ -89,7 +89,7 @@ fn held_entry(point: Point) -> Entry {
     correction: point.old_correction,
     height: point.old_height,
     note: Note {
-      flag: :not_updated,
+      flag: if point.was_out_of_tolerance { Flag.both } else { Flag.not_updated },
       shortfall: shortfall(point.design, point.old_height),
       closure: none,
     },

@@ -34,7 +34,8 @@ pub fn Report.add(edit self, surveys: [Survey], outcomes: [Outcome], at: Size, r
   } else {
     @held += 1
     sources = failed_sources(surveys, outcomes, at).join(" or ")
-    status.add("{Flag.not_updated.text}; it gets no height from {sources}")
+    flag: Flag = if rows.any(row => row.note.flag is some(:both)) { :both } else { :not_updated }
+    status.add("{flag.text}; it gets no height from {sources}")
   }
 
   @lines.push("{route.place}: route {route.name}: {status}")
