@@ -78,6 +78,20 @@ done
 mv dike/2026/loop.book dike/
 expect_text dike/loop.book '| 1.9800 |'
 
+# What another program goes on to write to a book that it has open isn't lost.
+printf 'A | 0.970\n' > dike/marks.txt
+exec 3>> dike/loop.book
+code=0
+"$PROGRAM" dike > out 2> err 3>&- || code=$?
+echo '# Seepage at P.' >&3
+exec 3>&-
+expect_text dike/loop.book 'Seepage at P.'
+[ "$code" = 3 ]
+expect_text err loop.book
+expect_exit 0 "$PROGRAM" dike
+expect_text dike/loop.book '| 1.9700 |'
+expect_text dike/loop.book 'Seepage at P.'
+
 expect_exit 2 "$PROGRAM" missing
 expect_text err 'no such file or folder'
 expect_exit 2 "$PROGRAM" ''
