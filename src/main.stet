@@ -13,6 +13,11 @@ claim before file_changes.Snapshot.replace_if_unchanged(seen, _, saved, _) {
   seen.bytes is some(was) and layout.has_same_field_data(was, saved)
 }
 
+// No file is replaced while a program is seen to have it open, since its next writes would be lost.
+claim before file_changes.Snapshot.replace_if_unchanged(_, path, _, _) {
+  last io.is_open_for_writing(path) returned is_open and is_open != true
+}
+
 claim never uses files except [
   files.read,
   folder.lock,
