@@ -19,6 +19,10 @@ SPEC.md leaves these open. Each is followed by what the program does until the o
 - **Are the books in a linked folder part of the dike?** The program touches nothing outside FOLDER,
   so it can't update them, and it refuses to run without them. It can't see what's outside either,
   so it also refuses a link to a photo there.
+- **Does anyone edit books while the command runs?** The program assumes that's rare. An edit that's
+  saved in the last fraction of a millisecond before a book is replaced is lost, against rule 1. It
+  could swap the two files and check the old one afterward, but would then leave hidden files to
+  sort out after a crash, and a network disk can't swap.
 
 ## Rules that must always hold
 1. My raw readings and remarks never change.

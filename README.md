@@ -99,7 +99,8 @@ src/main.stet, and src/layout.stet says what they mean by a line, a cell and a r
 - *Your data.* Nothing in a book changes but the `corr mm`, `height` and `note` cells of its rows. In
   a point's row, those held only numbers and a note in the program's exact words.
 - *Saving.* A book is only saved with the contents that were worked out for it, and only after all
-  have been worked out. A dry run saves none. Any other run that exits with 0, apart from `--help`,
+  have been worked out, and never just after the system has reported it open for writing. A dry run
+  saves none. Any other run that exits with 0, apart from `--help`,
   has saved every book that it read and that needed a change, and has flagged no route.
 
 **Also checked on every save,** by separate code: nothing changes but those three cells. It's proved
@@ -119,5 +120,7 @@ that the check permits just that, and that no save skips it.
 Whole runs are also compared with a plain model, on generated networks.
 
 Each book is replaced in one step, but not all books together: after a crash some may be old and
-some new, and the next run finishes the work. If someone saves a book during a run, the run stops
-and leaves their edit, unless it comes in the instant before that book is replaced.
+some new, and the next run finishes the work. The run stops at a book that it has to replace if
+someone has saved that since it was read, or if a program has it open for writing ("it's busy").
+Only Linux reports the latter, and only for your own files on a local disk. An edit that begins in
+the instant before the book is replaced can still be lost, so don't edit during a run.

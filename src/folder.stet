@@ -70,7 +70,7 @@ fn read_file(path: Path, name: Str) -> File {
   File { name, path, snapshot }
 }
 
-// Replaces the whole file in one step. Fails if someone has edited it since it was read.
+// Replaces the whole file in one step. Fails if it was edited since it was read, or is still open.
 pub fn File.save(self, contents: [u8]) {
   claim if succeeds {
     any Snapshot.replace_if_unchanged(_, path, saved, _) returned _ {
@@ -82,6 +82,8 @@ pub fn File.save(self, contents: [u8]) {
     panic("a reading or a remark would have changed, so the book wasn't saved")
   }
 
+  // Where the system can't tell, as on a network disk, the save has to go ahead.
+  if io.is_open_for_writing(@path) == true { fail io.error(@path, :busy) }
   @snapshot.replace_if_unchanged(@path, contents)
 }
 

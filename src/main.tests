@@ -190,8 +190,8 @@ test "two runs at once act as if one came after the other" with scenarios {
 // What becomes of a remark that an editor saves during a run.
 type Race = read_by_run | stops_run | lost | saved_after_run
 
-// Editors take no lock, so nothing can close the gap between the library's last comparison of the
-// file and its rename, which is five file operations.
+// Editors take no lock, so there's a gap between the library's last comparison of the file and its
+// rename, which is five file operations. NOTES.md puts that to the owner.
 test "an edit during a run is kept, unless it comes just as the book is replaced" with scenarios {
   remark = "# Gate locked.\n"
   var races = List<Race>()
