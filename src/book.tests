@@ -81,6 +81,11 @@ test "what was written in the wrong column is refused" {
   expect mistake_in_rows(["A|1", "B||1|5||||muddy"]).contains("overwritten in the note column")
 }
 
+test "a design height below the datum isn't taken for a correction" {
+  expect mistake_in_rows(["A|1", "B||1|5||-1.5"])
+    == "b:4: \"-1.5\" would be overwritten in the corr mm column; move it or remove it"
+}
+
 test "a damaged book is read or refused" (position: u16, new_byte: u8?) {
   var contents = copy two_routes.bytes
   index = Int(position) % contents.size

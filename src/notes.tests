@@ -27,3 +27,16 @@ test "nor is a note that this program would have spelled differently" {
     )
   )
 }
+
+test "nor is one that no route could have got" {
+  expect not is_generated(
+    each(
+      "LOW by -3.0 mm",
+      "LOW by 0.0 mm",
+      "error +1.0 mm, limit -5.0 mm",
+      "error +9.0 mm, limit 5.0 mm",
+      "OUT OF TOLERANCE; error +1.0 mm, limit 5.0 mm",
+      "NOT UPDATED; error +1.0 mm, limit 5.0 mm",
+    )
+  )
+}
