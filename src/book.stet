@@ -66,11 +66,17 @@ pub spec fn is_point_in(point: Point, row: [u8]) -> Bool {
     and may_be_overwritten(row)
 }
 
-// The three cells that this program fills hold nothing but numbers and a note of its own.
+// The three cells that this program fills hold a height, and otherwise only what it could have
+// written. It never writes a correction without a height.
 spec fn may_be_overwritten(row: [u8]) -> Bool {
-  (text_in(row, 5).is_empty() or units.read_millimeters(text_in(row, 5)) is not none)
+  (text_in(row, 5).is_empty()
+      or (is_correction(text_in(row, 5)) and not text_in(row, 6).is_empty()))
     and (text_in(row, 6).is_empty() or units.read_meters(text_in(row, 6)) is not none)
     and notes.is_wording(layout.cell(row, 7))
+}
+
+spec fn is_correction(text: Str) -> Bool {
+  units.read_millimeters(text) is some(amount) and text == units.signed_text(amount)
 }
 
 // The back reading is on the point that a leg leaves, and the rest on the one that it reaches.

@@ -68,6 +68,7 @@ pub fn entries_for(route: Route, outcome: Outcome) -> List<Entry> {
 
 pub fn entry_for(route: Route, outcome: Outcome, at: Size) -> Entry {
   claim is_entry_for(result, route, outcome, at)
+  claim result.note.is_possible()
 
   point = route.points[at]
   :adjusted(adjustment) = outcome else return held_entry(point)

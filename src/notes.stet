@@ -16,6 +16,14 @@ pub data Note {
   closure: Closure?,   // on a route's last row
 }
 
+// Whether some route could give a row this note.
+pub fn Note.is_possible(self) -> Bool {
+  if @shortfall is some(amount) and amount <= 0 { return false }
+  Closure { error, limit } = @closure else return true
+  if limit < 0 { return false }
+  if -limit <= error <= limit { @flag is none } else { @flag is some(:out_of_tolerance) }
+}
+
 const separator = "; "
 
 // Whether a note warns that the numbers beside it come from a route outside tolerance.
@@ -65,7 +73,7 @@ pub fn Note.text(self) -> Text {
 }
 
 pub spec fn is_wording(text: [u8]) -> Bool {
-  any note: Note { text == note.wording() }
+  any note: Note { note.is_possible() and text == note.wording() }
 }
 
 // Whether the text is a note of this program's, and not a person's remark in the wrong column.

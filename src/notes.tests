@@ -7,7 +7,9 @@ test "a note says all that applies" {
   }.text() == "OUT OF TOLERANCE; LOW by 0.1 mm; error +7.5 mm, limit 6.0 mm"
 }
 
-test "the next run knows every note as its own" (note: Note) { expect is_generated(note.text()) }
+test "the next run knows a note as its own just when a route can get it" (note: Note) {
+  expect is_generated(note.text()) == note.is_possible()
+}
 
 test "a person's words aren't taken for a note" {
   expect not is_generated(
