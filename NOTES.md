@@ -45,7 +45,8 @@ SPEC.md leaves these open. Each is followed by what the program does until the o
 - Every run recalculates every route, so a corrected reading is followed just as a revised mark is.
 - A book that needs no change isn't rewritten, and `marks.txt` never is.
 - Text in the correction or note column that the program wouldn't have written is refused, and not
-  overwritten. So is anything but a number in the height column.
+  overwritten. That includes a correction with no height beside it. So is anything but a number in
+  the height column.
 - The program's three columns are padded to line up, in the heading too. No other spacing changes.
 - A name is matched exactly, including its case. It's UTF-8, without `|`, `@` or control characters,
   and a point's doesn't start with `#`. A remark may be in any encoding that extends ASCII.

@@ -97,7 +97,8 @@ src/main.stet, and src/layout.stet says what they mean by a line, a cell and a r
 - *Writing.* Each point's row gets that point's correction, height and note. If a later run reads the
   row, it gets the same two numbers and the same `OUT OF TOLERANCE`.
 - *Your data.* Nothing in a book changes but the `corr mm`, `height` and `note` cells of its rows. In
-  a point's row, those held only numbers and a note in the program's exact words.
+  a point's row, those held only a height, a correction beside it in the program's spelling, and a
+  note that the program could have written.
 - *Saving.* A book is only saved with the contents that were worked out for it, and only after all
   have been worked out, and never just after the system has reported it open for writing. A dry run
   saves none. Any other run that exits with 0, apart from `--help`,

@@ -339,10 +339,12 @@ fn parse_level(place: Place, what: Str, cell: Str) -> Level {
   units.read_level(cell) else fail misread(place, what, cell, units.level_form)
 }
 
-// This cell gets overwritten, so a design height that has slipped into it must not pass.
+// This cell gets overwritten, so a design height that has slipped into it must not pass. One
+// such as -1.5 looks like a correction, but has no height beside it.
 fn parse_old_correction(row: Row) -> Written? {
   if row.correction.is_empty() { return none }
-  if units.read_millimeters(row.correction) is some(amount)
+  if not row.height.is_empty()
+      and units.read_millimeters(row.correction) is some(amount)
       and units.signed_millimeters(amount) == row.correction
       and Written.of(amount) is some(correction) {
     return correction

@@ -80,7 +80,8 @@ pub spec fn is_wording(text: [u8]) -> Bool {
 pub fn is_generated(text: Str) -> Bool {
   claim if result { is_wording(text) }
 
-  guess_note(text).text() == text
+  note = guess_note(text)
+  note.is_possible() and note.text() == text
 }
 
 // Returns the note that has this text, if there is one.
