@@ -72,6 +72,10 @@ fn read_file(path: Path, name: Str) -> File {
 
 // Replaces the whole file in one step. Fails if it was edited since it was read, or is still open.
 pub fn File.save(self, contents: [u8]) {
+  claim before Snapshot.replace_if_unchanged(_, path, saved, _) {
+    path == @path and saved == contents
+  }
+
   claim if succeeds {
     any Snapshot.replace_if_unchanged(_, path, saved, _) returned _ {
       path == @path and saved == contents

@@ -20,10 +20,14 @@ claim before file_changes.Snapshot.replace_if_unchanged(_, path, _, _) {
 
 claim never uses files except [
   files.read,
-  folder.lock,
-  folder.sync_folders,
+  io.lock,
+  io.sync_parent,
   file_changes.Snapshot.replace_if_unchanged,
 ]
+
+// So the claims of update_books cover every save.
+claim never uses file_changes.Snapshot.replace_if_unchanged except [folder.File.save]
+claim never uses folder.File.save except [update_books]
 
 // Recalculates the heights in the field books (*.book) in FOLDER and below it, from the official
 // heights in FOLDER/marks.txt. After a mark is revised, change its height there and run this.
@@ -49,6 +53,9 @@ spec fn is_saved_as(book: folder.File, contents: [u8]) -> Bool {
 
 fn update_books(path: Path, is_dry_run: Bool) -> Summary {
   claim if is_dry_run { folder.File.save never called }
+
+  claim before folder.read_marks(from) { from == path and folder.lock(path) returned _ }
+  claim before folder.read_books(from) { from == path and folder.lock(path) returned _ }
 
   // The plan is made from the marks and from all the books that were read.
   claim before update.plan(official, given) {
@@ -114,8 +121,11 @@ fn stop(exit_code: u8, message: Str) -> u8 {
 }
 
 fn main() -> u8 {
-  claim before update_books(_, is_dry_run) {
-    last cli.read<Options>(_, _, _, _, _) returned given and is_dry_run == given.dry_run
+  claim cli.read<Options> called
+  claim before update_books(path, is_dry_run) {
+    last cli.read<Options>(_, _, _, _, _) returned given
+      and path == given.folder.path()
+      and is_dry_run == given.dry_run
   }
 
   // After a valid command line, 0 means that the run finished, and flagged no route.
