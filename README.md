@@ -80,7 +80,8 @@ src/main.stet, and src/layout.stet says what they mean by a line, a cell and a r
 
 **Proved:**
 - *Reading.* Every row of a book is in a route, and the marks are just those in `marks.txt`.
-  Each name and number comes from its own column, and the tolerance from the route's title.
+  Each name and number comes from its own column, and the tolerance from the route's title. A number
+  in range that's written with all its decimals, such as `1.5230`, is read at its value.
 - *Linking.* Every route is calculated once, after those that it depends on. Each end is tied to the
   official mark that its row names, or else to the one point in all the books that it names.
 - *Following.* A survey is recalculated just when both its ends are official marks, or points of
@@ -112,8 +113,8 @@ that the check permits just that, and that no save skips it.
   failing disks and two runs at once are simulated.
 - That correct files are accepted, including those that the program wrote. The proofs would still
   hold if it refused them.
-- That a typed number such as `1.523` is read at its value. The claims use the program's own readers
-  of numbers, which are only proved right for heights and corrections as the program spells them.
+- That a number in any other spelling, such as `1.523` or `+.5`, is read at its value. The claims use
+  the program's own readers of numbers.
 - The other mistakes that are refused, such as a wrong heading or a route through an official mark.
 - Which way a tie is rounded, the heading's three cells, and how the columns line up.
 - The report, the messages, and which of the exit codes 1, 2 and 3 is given.

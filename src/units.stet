@@ -46,11 +46,27 @@ pub fn read_millimeters(text: Str) -> Tenths? {
   if is_plain_number(text) { OnePlace.read(text)?.units } else { none }
 }
 
-pub fn read_level(text: Str) -> Level? { Level.of(try read_meters(text)) }
+pub fn read_level(text: Str) -> Level? {
+  claim every level: Level {
+    if text == fixed_point_text(level, 4) { result == level }
+  }
 
-pub fn read_tolerance(text: Str) -> Tolerance? { Tolerance.of(try read_millimeters(text)) }
+  Level.of(try read_meters(text))
+}
+
+pub fn read_tolerance(text: Str) -> Tolerance? {
+  claim every tolerance: Tolerance {
+    if text == fixed_point_text(tolerance, 1) { result == tolerance }
+  }
+
+  Tolerance.of(try read_millimeters(text))
+}
 
 pub fn read_distance(text: Str) -> Distance? {
+  claim every distance: Distance {
+    if text == fixed_point_text(distance, 3) { result == distance }
+  }
+
   if not is_plain_number(text) { return none }
   meters = try ThreePlaces.read(text)
   Distance.of(meters.units)
