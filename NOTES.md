@@ -19,6 +19,8 @@ SPEC.md leaves these open. Each is followed by what the program does until the o
 - **Are the books in a linked folder part of the dike?** The program touches nothing outside FOLDER,
   so it can't update them, and it refuses to run without them. It can't see what's outside either,
   so it also refuses a link to a photo there.
+- **May a subfolder have marks of its own?** No. A `marks.txt` in a subfolder is passed over without
+  a word, and the books beside it get their heights from FOLDER's. The run could stop there instead.
 - **Does anyone edit books while the command runs?** The program assumes that's rare. An edit that's
   saved in the last fraction of a millisecond before a book is replaced is lost, against rule 1. It
   could swap the two files and check the old one afterward, but would then leave hidden files to
@@ -46,7 +48,8 @@ SPEC.md leaves these open. Each is followed by what the program does until the o
 - A book that needs no change isn't rewritten, and `marks.txt` never is.
 - Text in the correction or note column that the program wouldn't have written is refused, and not
   overwritten. That includes a correction with no height beside it. So is anything but a number in
-  the height column.
+  the height column. A number there is always replaced, even a design height that has slipped.
+- A book is replaced by a new file, so a hard link to it keeps the old heights.
 - The program's three columns are padded to line up, in the heading too. No other spacing changes.
 - A name is matched exactly, including its case. It's UTF-8, without `|`, `@` or control characters,
   and a point's doesn't start with `#`. A remark may be in any encoding that extends ASCII.

@@ -34,6 +34,7 @@ It prints:
 | 1 | The run finished, but a route is outside tolerance. |
 | 2 | The command line or a file has a mistake, or the folder can't be used. No book was changed. |
 | 3 | A book couldn't be saved, or the report couldn't be printed. Mend the cause and run it again. |
+| 141 | The report's reader went away, as with `head`. The books were dealt with before that. |
 
 ## The files
 
@@ -95,15 +96,16 @@ src/main.stet, and src/layout.stet says what they mean by a line, a cell and a r
   row is flagged just when its route is outside tolerance or not updated, and old numbers keep their
   `OUT OF TOLERANCE`. A row has a crest note, with the right amount, just when it has a height below
   its design height.
-- *Writing.* Each point's row gets that point's correction, height and note. If a later run reads the
-  row, it gets the same two numbers and the same `OUT OF TOLERANCE`.
-- *Your data.* Nothing in a book changes but the `corr mm`, `height` and `note` cells of its rows. In
-  a point's row, those held only a height, a correction beside it in the program's spelling, and a
-  note that the program could have written.
+- *Writing.* Each point's row gets that point's correction, height and note. If a later run reads
+  the row, it gets the same two numbers and the same `OUT OF TOLERANCE`.
+- *Your data.* Nothing in a book changes but the `corr mm`, `height` and `note` cells of its rows.
+  In a point's row, those held only a height, a correction beside it in the program's spelling, and
+  a note that the program could have written.
 - *Saving.* A book is only saved with the contents that were worked out for it, and only after all
-  have been worked out, and never just after the system has reported it open for writing. A dry run
-  saves none. Any other run that exits with 0, apart from `--help`,
-  has saved every book that it read and that needed a change, and has flagged no route.
+  have been worked out. It isn't saved if the system has just reported it open for writing. No other
+  code replaces or removes a file, and a dry run saves none. Any other run with a valid command line
+  that exits with 0, apart from `--help`, has saved every book that it read and that needed a
+  change, and has flagged no route.
 
 **Also checked on every save,** by separate code: nothing changes but those three cells. It's proved
 that the check permits just that, and that no save skips it.
@@ -113,8 +115,8 @@ that the check permits just that, and that no save skips it.
   failing disks and two runs at once are simulated.
 - That correct files are accepted, including those that the program wrote. The proofs would still
   hold if it refused them.
-- That a number in any other spelling, such as `1.523` or `+.5`, is read at its value. The claims use
-  the program's own readers of numbers.
+- That a number in any other spelling, such as `1.523` or `+.5`, is read at its value. The claims
+  use the program's own readers of numbers.
 - The other mistakes that are refused, such as a wrong heading or a route through an official mark.
 - Which way a tie is rounded, the heading's three cells, and how the columns line up.
 - The report, the messages, and which of the exit codes 1, 2 and 3 is given.
