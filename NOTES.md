@@ -1,30 +1,10 @@
 # Notes
 
 ## Open questions
-SPEC.md leaves these open. Each is followed by what the program does until the owner says otherwise.
+Each is followed by what the program does until the owner says otherwise.
 
-- **What does a field book look like?** No format is given. A book is a text file with a table for
-  each route, and the official heights are in a file of their own, which the user edits.
-- **What is the tolerance?** It's k mm times the square root of the route's length in km. A route
-  may state its k, which is otherwise 12. An error exactly at the limit is within tolerance.
-- **Does a route outside tolerance get new heights itself?** Yes, so that its crest points are still
-  compared with their design heights. Each of its rows is flagged.
-- **What happens to a survey that depends on such a route?** It keeps the heights that it had, even
-  if its other end is a revised mark. Each of its rows says so, and it supplies no heights either.
-  Its own closing error isn't judged meanwhile, even if it's a loop, whose error needs no height.
-- **Which survey counts if several measured the same point?** The program doesn't guess. A route
-  that starts or ends there has to name the route that it takes the height from.
-- **May a route pass through an official mark?** No, since that mark would have two heights. The
-  route has to end there, and another start.
-- **Are the books in a linked folder part of the dike?** The program touches nothing outside FOLDER,
-  so it can't update them, and it refuses to run without them. It can't see what's outside either,
-  so it also refuses a link to a photo there.
 - **May a subfolder have marks of its own?** No. A `marks.txt` in a subfolder is passed over without
   a word, and the books beside it get their heights from FOLDER's. The run could stop there instead.
-- **Does anyone edit books while the command runs?** The program assumes that's rare. An edit that's
-  saved in the last fraction of a millisecond before a book is replaced is lost, against rule 1. It
-  could swap the two files and check the old one afterward, but would then leave hidden files to
-  sort out after a crash, and a network disk can't swap.
 
 ## Rules that must always hold
 1. My raw readings and remarks never change.
@@ -38,6 +18,18 @@ SPEC.md leaves these open. Each is followed by what the program does until the o
 7. A mistake in my files changes no book, and a crash never leaves half a book.
 
 ## Other rules
+- A route outside tolerance gets new heights itself, so that its crest points are still compared
+  with their design heights.
+- A survey that depends on such a route keeps the heights that it had, even if its other end is a
+  revised mark, and supplies none. Its own closing error isn't judged meanwhile, even if it's a loop,
+  whose error needs no height.
+- An error exactly at the limit is within tolerance.
+- A route may not pass through an official mark, since that mark would have two heights. It has to
+  end there, and another start.
+- The program touches nothing outside FOLDER, and can't see what's there. So it refuses a link that
+  leads out, whether to a folder of books or to a photo.
+- Books aren't edited during a run, as README.md warns. That's the one exception to rule 1: an edit
+  that's saved in the instant before a book is replaced is lost, and no swap of files prevents it.
 - Numbers are never rounded as they're read. A reading or a height has up to 4 decimals, a distance
   3 and a tolerance 1. A decimal comma is refused.
 - To keep the arithmetic from overflowing, a reading, an official or design height and the distance

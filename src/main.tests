@@ -191,7 +191,7 @@ test "two runs at once act as if one came after the other" with scenarios {
 type Race = read_by_run | stops_run | lost | saved_after_run
 
 // Editors take no lock, so there's a gap between the library's last comparison of the file and its
-// rename, which is five file operations. NOTES.md puts that to the owner.
+// rename, which is five file operations. The owner has accepted that, as NOTES.md says.
 test "an edit during a run is kept, unless it comes just as the book is replaced" with scenarios {
   remark = "# Gate locked.\n"
   var races = List<Race>()

@@ -59,6 +59,20 @@ test "a route stays flagged as outside tolerance while it waits for another" {
   expect not plan_for("A|0\nB|0.002", books).new_contents[0].contains("OUT OF TOLERANCE")
 }
 
+test "a loop's own error isn't judged while it waits for another route" {
+  blunder = route("loop", ["P|1.5", "Q|1.5|1.5|50", "P||1.0|50"])
+  waiting = plan_for("A|0\nB|-0.010", [copy blunder.bytes, new_books()[1]])
+  expect waiting.report.to_lines()[1]
+    == "b0:1: route loop: NOT UPDATED; it gets no height from main"
+  expect not waiting.new_contents[0].contains("OUT OF TOLERANCE")
+}
+
+test "a number in the height column is replaced, even in a new route" {
+  slipped = route("main", ["A|1.5", "P|1.5|1.5|50|||3.455", "B||1.5|50"])
+  updated = plan_for("A|0\nB|0.002", [copy slipped.bytes]).new_contents[0]
+  expect updated.contains("| 0.0010 |") and not updated.contains("3.455")
+}
+
 test "each file's first mistake is reported" {
   books = [copy "oops\nagain".bytes, new_books()[1], copy "route r".bytes]
   _ = plan_for("A", books) catch Mistakes(found) {

@@ -54,11 +54,13 @@ expect_text err pipe.book
 rm dike/pipe.book
 
 # A survey in a linked folder would keep its old heights, so the run is refused and changes nothing.
+# The program can't tell a photo from such a folder.
 printf 'A | 0.980\n' > dike/marks.txt
 cp dike/loop.book before
 mkdir elsewhere dike/.attic dike/2026
+touch photo.jpg
 ln -s ../elsewhere dike/.hop
-for target in ../../elsewhere "$PWD/elsewhere" ../../unmounted ../.attic ../.hop; do
+for target in ../../elsewhere "$PWD/elsewhere" ../../unmounted ../../photo.jpg ../.attic ../.hop; do
   ln -s "$target" dike/2026/linked
   expect_exit 2 "$PROGRAM" dike
   expect_text err "2026/linked: this link may lead to books that wouldn't be updated"
