@@ -100,6 +100,73 @@ test "a book is found whatever its folder is called" with scenarios {
   })
 }
 
+const old_marks = "A | 1.0000\nB | 2.0000\n"
+const lowered_marks = "A | 0.9700\nB | 1.9700\n"
+const east_book = route("east", ["A|1.5", "C|1.5|1.0|50|1.49||||by the stile", "B||1.0|50"])
+
+fn with_east_section(scene: fn()) {
+  files: [(Str, [u8])] = [("dike/marks.txt", old_marks), ("dike/east/e.book", east_book)]
+  scenarios.run(main, autostart: false, files: files, scene)
+}
+
+fn refusal_of_marks(names: [Text]) -> CommandResult {
+  advice = "only FOLDER's own marks.txt counts; "
+    + "merge the two, rename this one, or run the subfolder by itself"
+  CommandResult {
+    exit_code: 2,
+    stderr: names.map(name => "levelbook: {name}: {advice}\n").join(""),
+  }
+}
+
+test "marks in a subfolder stop the run, until the subfolder is run by itself" with scenarios {
+  with_east_section(() => {
+    write_file("dike/east/marks.txt", lowered_marks)
+    expect run_command(each("dike", "--dry-run dike")) == refusal_of_marks(["east/marks.txt"])
+    expect read_file("dike/east/e.book") == east_book
+
+    expected = """
+      e.book:1: route east: error 0.0 mm, limit 3.7 mm; 3 heights filled in
+      e.book:4:   C is 20.0 mm below design height
+      1 route, 0 out of tolerance, 0 not updated; 1 crest point below design height
+      updated e.book
+
+      """
+    expect run_command("dike/east") == CommandResult { stdout: expected }
+  })
+}
+
+test "marks in a subfolder stop the run even if they agree, and have no books" with scenarios {
+  with_east_section(() => {
+    write_file("dike/archive/2025/Marks.TXT", old_marks)
+    expect run_command("dike") == refusal_of_marks(["archive/2025/Marks.TXT"])
+    expect read_file("dike/east/e.book") == east_book
+  })
+}
+
+test "the marks of every subfolder are named, even if the folder has none" with scenarios {
+  with_east_section(() => {
+    write_file("dike/east/marks.txt", lowered_marks)
+    write_file("dike/west/marks.txt", lowered_marks)
+    write_file("dike/west/w.book", flat_route("west", ["A", "W", "B"]))
+    if each(false, true) { scenarios.remove_file("dike/marks.txt") }
+    expect run_command("dike") == refusal_of_marks(["east/marks.txt", "west/marks.txt"])
+  })
+}
+
+test "marks in a hidden folder or under another name are passed over" with scenarios {
+  with_east_section(() => {
+    write_file("dike/.old/marks.txt", lowered_marks)
+    write_file("dike/east/old-marks.txt", lowered_marks)
+    expected = """
+      east/e.book:1: route east: error 0.0 mm, limit 3.7 mm; 3 heights filled in
+      1 route, 0 out of tolerance, 0 not updated; 0 crest points below design height
+      updated east/e.book
+
+      """
+    expect run_command("dike") == CommandResult { stdout: expected }
+  })
+}
+
 fn set_mode(path: Path, mode: Int) {
   main_host().edit_disk(disk => {
     with Fs, Disk, FileInfo, FileControl = edit disk {

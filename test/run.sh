@@ -80,6 +80,19 @@ done
 mv dike/2026/loop.book dike/
 expect_text dike/loop.book '| 1.9800 |'
 
+# A link named marks.txt in a subfolder is a second list of marks, wherever it leads.
+printf 'A | 0.975\n' > dike/marks.txt
+cp dike/loop.book before
+for target in ../marks.txt gone ../../elsewhere "$PWD/dike/marks.txt"; do
+  ln -s "$target" dike/2026/marks.txt
+  expect_exit 2 "$PROGRAM" dike
+  expect_text err "2026/marks.txt: only FOLDER's own marks.txt counts"
+  [ "$(wc -l < err)" -eq 1 ]
+  [ ! -s out ]
+  cmp before dike/loop.book
+  rm dike/2026/marks.txt
+done
+
 # What another program goes on to write to a book that it has open isn't lost.
 printf 'A | 0.970\n' > dike/marks.txt
 exec 3>> dike/loop.book
