@@ -51,11 +51,25 @@ spec fn is_saved_as(book: folder.File, contents: [u8]) -> Bool {
     or any folder.File.save(file, saved) returned _ { file == book and saved == contents }
 }
 
+spec fn is_marks_in_subfolder(entry: io.WalkEntry) -> Bool {
+  entry.name.lower_ascii().ends_with("/marks.txt")
+    and entry.stat.kind is not :folder
+    and not entry.name.starts_with(".")
+    and not entry.name.contains("/.")
+}
+
 fn update_books(path: Path, is_dry_run: Bool) -> Summary {
   claim if is_dry_run { folder.File.save never called }
 
   claim before folder.read_marks(from) { from == path and folder.lock(path) returned _ }
   claim before folder.read_books(from) { from == path and folder.lock(path) returned _ }
+
+  // No height is worked out while a subfolder has marks that would be passed over.
+  claim before update.plan(_, _) {
+    last io.walk(from, _, _) returned entries
+      and from == path
+      and every entry in entries { not is_marks_in_subfolder(entry) }
+  }
 
   // The plan is made from the marks and from all the books that were read.
   claim before update.plan(official, given) {

@@ -167,6 +167,49 @@ test "marks in a hidden folder or under another name are passed over" with scena
   })
 }
 
+table Subfolder | path: Str   | is_hidden: Bool {
+  plain         | "east"      | false
+  dotted        | "v1.2"      | false
+  like_a_book   | "old.book"  | false
+  like_marks    | "mArKs.TxT" | false
+  hidden        | ".old"      | true
+}
+
+table FileName | path: Str       | is_marks: Bool {
+  lower        | "marks.txt"     | true
+  upper        | "MARKS.TXT"     | true
+  mixed        | "Marks.txt"     | true
+  prefixed     | "old-marks.txt" | false
+  suffixed     | "marks.txt.bak" | false
+  hidden       | ".marks.txt"    | false
+}
+
+data ExtraFile { below: List<Subfolder>, name: FileName } where 1 <= below.size <= 4
+type ExtraFiles = List<ExtraFile> where it.size <= 5
+
+test "a run is refused just when a visible subfolder has marks, and names them all" (
+  files: ExtraFiles,
+) with scenarios {
+  with_dike(() => {
+    var others = Set<Text>()
+    for file in files {
+      name = "{file.below.map(subfolder => subfolder.path).join("/")}/{file.name.path}"
+      write_file("dike/{name}", "A | 0.001\nB | 0.003\n")
+      if file.name.is_marks and not file.below.any(subfolder => subfolder.is_hidden) {
+        others.add(name)
+      }
+    }
+
+    outcome = run_command("dike")
+    if others.is_empty() {
+      expect outcome.exit_code == 0 and is_updated()
+    } else {
+      expect outcome == refusal_of_marks(others.keys().sorted())
+      expect is_untouched()
+    }
+  })
+}
+
 fn set_mode(path: Path, mode: Int) {
   main_host().edit_disk(disk => {
     with Fs, Disk, FileInfo, FileControl = edit disk {
