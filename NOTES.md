@@ -3,8 +3,10 @@
 ## Open questions
 Each is followed by what the program does until the owner says otherwise.
 
-- **May a subfolder have marks of its own?** No. A `marks.txt` in a subfolder is passed over without
-  a word, and the books beside it get their heights from FOLDER's. The run could stop there instead.
+- **May FOLDER's `marks.txt` be a link to `east/marks.txt`?** A link to a visible file is to keep
+  working, but a subfolder may not have a file of that name. The second rule wins, and the run stops.
+- **Should a `Marks.TXT` beside FOLDER's own `marks.txt` stop the run too?** Only subfolders were
+  asked for, so it's still passed over without a word.
 
 ## Rules that must always hold
 1. My raw readings and remarks never change.
@@ -16,6 +18,8 @@ Each is followed by what the program does until the owner says otherwise.
 5. A survey that starts or ends on a recalculated point uses that point's new height.
 6. Every crest point below its design height has a note, and no other point has one.
 7. A mistake in my files changes no book, and a crash never leaves half a book.
+8. No book gets its heights from one marks file while another, in a subfolder that isn't hidden, is
+   passed over in silence.
 
 ## Other rules
 - A route outside tolerance gets new heights itself, so that its crest points are still compared
@@ -46,6 +50,8 @@ Each is followed by what the program does until the owner says otherwise.
 - A name is matched exactly, including its case. It's UTF-8, without `|`, `@` or control characters,
   and a point's doesn't start with `#`. A remark may be in any encoding that extends ASCII.
 - Lines end with LF or CR LF, and keep their ends.
+- Marks in subfolders are reported before any other mistake in the files, even if FOLDER has no
+  `marks.txt`. A folder of that name is just a folder.
 - A link is judged by its target's text. One that stays in the folder is passed over even if it leads
   to nothing. One with a `..` after a name stops the run, since that name may be a link too.
 - An unknown or ambiguous point, a name that two routes or two marks share, and routes that depend on

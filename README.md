@@ -69,6 +69,10 @@ A book has any number of routes, each with a title, this heading, and a row for 
 | `NOT UPDATED` | The route depends on one that's outside tolerance, directly or through others. Its numbers are the old ones. |
 | `OUT OF TOLERANCE and NOT UPDATED` | The same, and the route was outside tolerance itself when it got those numbers. Don't rely on them. |
 
+Only FOLDER's own `marks.txt` counts. A file or a link of that name in a subfolder, at any depth and
+in any mix of capitals, stops the run, even if its heights agree or it has no books beside it. Each
+one is named. Merge the two, rename that one, or run the subfolder by itself.
+
 Hidden files and folders are passed over. Links aren't followed, so one that could leave a survey
 out stops the run: a book that's a link, and any link whose target isn't a relative path to something
 visible in FOLDER. To have such a link passed over, start its name with a dot.
@@ -80,6 +84,8 @@ doesn't refuse its input or panic. Their two ends are `plan` in src/update.stet 
 src/main.stet, and src/layout.stet says what they mean by a line, a cell and a remark.
 
 **Proved:**
+- *One list of marks.* No height is worked out if the folder's listing has a `marks.txt` in a
+  subfolder that isn't hidden.
 - *Reading.* Every row of a book is in a route, and the marks are just those in `marks.txt`.
   Each name and number comes from its own column, and the tolerance from the route's title. A number
   in range that's written with all its decimals, such as `1.5230`, is read at its value.
@@ -111,8 +117,8 @@ src/main.stet, and src/layout.stet says what they mean by a line, a cell and a r
 that the check permits just that, and that no save skips it.
 
 **Only tested:**
-- Finding the books in the folder, refusing links, and replacing a file safely. Kills, power cuts,
-  failing disks and two runs at once are simulated.
+- That the listing reaches every subfolder, finding the books in it, refusing links, and replacing a
+  file safely. Kills, power cuts, failing disks and two runs at once are simulated.
 - That correct files are accepted, including those that the program wrote. The proofs would still
   hold if it refused them.
 - That a number in any other spelling, such as `1.523` or `+.5`, is read at its value. The claims

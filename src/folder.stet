@@ -14,16 +14,30 @@ pub fn File.contents(self) -> [u8] { @snapshot.bytes else panic("a File exists")
 // Makes other runs on this folder wait until the result is dropped.
 pub fn lock(folder: Path) -> io.Lock { io.lock("{folder}/") }
 
+// Lists of marks in subfolders, by their paths in the folder. A run wouldn't use their heights.
+pub data OtherMarks { names: List<Text> }
+
+// Returns all that's in the folder and below it, and isn't hidden.
+pub fn list(folder: Path) -> List<io.WalkEntry> {
+  entries =
+    io.walk(folder, enter: below => not is_hidden(below)).filter(entry => not is_hidden(entry.name))
+  others = entries.filter(entry => {
+    entry.stat.kind is not :folder and entry.name.lower_ascii().ends_with("/{marks.file_name}")
+  })
+
+  if not others.is_empty() { fail OtherMarks { names: others.map(entry => entry.name) } }
+  entries
+}
+
 pub fn read_marks(folder: Path) -> File { read_file("{folder}/{marks.file_name}", marks.file_name) }
 
 // A link behind which there may be books that a run wouldn't read.
 pub data StrayLink { name: Text }
 
-// Reads every book in the folder and below it, so that no dependent survey is left out.
-pub fn read_books(folder: Path) -> List<File> {
+// Reads every book in the folder's list, so that no dependent survey is left out.
+pub fn read_books(entries: [io.WalkEntry]) -> List<File> {
   var books = List<File>()
-  for entry in io.walk(folder, enter: below => not is_hidden(below)) {
-    if is_hidden(entry.name) { continue }
+  for entry in entries {
     if not entry.name.lower_ascii().ends_with(".book") {
       if entry.stat.kind is :link
           and not is_walked(entry.name, file_details.link_target(entry.path)) {

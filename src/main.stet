@@ -61,8 +61,9 @@ spec fn is_marks_in_subfolder(entry: io.WalkEntry) -> Bool {
 fn update_books(path: Path, is_dry_run: Bool) -> Summary {
   claim if is_dry_run { folder.File.save never called }
 
+  claim before folder.list(from) { from == path and folder.lock(path) returned _ }
   claim before folder.read_marks(from) { from == path and folder.lock(path) returned _ }
-  claim before folder.read_books(from) { from == path and folder.lock(path) returned _ }
+  claim before folder.read_books(given) { last folder.list returned entries and given == entries }
 
   // No height is worked out while a subfolder has marks that would be passed over.
   claim before update.plan(_, _) {
@@ -98,8 +99,9 @@ fn update_books(path: Path, is_dry_run: Bool) -> Summary {
   }
 
   _lock = folder.lock(path)
+  listed = folder.list(path)
   marks = folder.read_marks(path)
-  books = folder.read_books(path)
+  books = folder.read_books(listed)
   if books.is_empty() { fail NoBooks {} }
 
   plan = update.plan(
@@ -129,8 +131,12 @@ fn update_books(path: Path, is_dry_run: Bool) -> Summary {
   Summary { lines, has_flags: plan.report.has_flags() }
 }
 
-fn stop(exit_code: u8, message: Str) -> u8 {
+fn complain(message: Str) {
   io.print_error("levelbook: {printf.replace_control_chars(message)}")
+}
+
+fn stop(exit_code: u8, message: Str) -> u8 {
+  complain(message)
   exit_code
 }
 
@@ -154,6 +160,14 @@ fn main() -> u8 {
     match failure {
       io.Error(cause) => return stop(exit_refused, "{cause.unquoted()}")
       NoBooks(_) => return stop(exit_refused, "the folder has no field books (*.book)")
+      folder.OtherMarks(others) => {
+        advice = "merge the two, rename this one, or run the subfolder by itself"
+        for name in others.names {
+          complain("{name}: only FOLDER's own marks.txt counts; {advice}")
+        }
+
+        return exit_refused
+      }
       folder.StrayLink(link) => return stop(
         exit_refused,
         "{link.name}: this link may lead to books that wouldn't be updated; "
