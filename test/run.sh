@@ -93,6 +93,32 @@ for target in ../marks.txt gone ../../elsewhere "$PWD/dike/marks.txt"; do
   rm dike/2026/marks.txt
 done
 
+# A marks.txt that's a link which can't be followed gets one line, with advice that works.
+mv dike/marks.txt dike/2026/official.txt
+for place in elsewhere dike/.attic; do cp dike/2026/official.txt $place/marks.txt; done
+expect_marks_link_refused() {
+  ln -s "$1" dike/marks.txt
+  expect_exit 2 "$PROGRAM" dike
+  expect_text err "marks.txt: this is a link that can't be followed; put a copy of the file in its place"
+  [ "$(wc -l < err)" -eq 1 ]
+  [ ! -s out ]
+  cmp before dike/loop.book
+  rm dike/marks.txt
+}
+expect_marks_link_refused ../elsewhere/marks.txt
+expect_marks_link_refused "$PWD/dike/2026/official.txt"
+expect_marks_link_refused "$PWD/elsewhere/marks.txt"
+expect_marks_link_refused .attic/marks.txt
+ln -s ../elsewhere dike/office
+expect_marks_link_refused office/marks.txt
+rm dike/office
+
+# A relative link to a visible file is followed.
+ln -s 2026/official.txt dike/marks.txt
+expect_exit 0 "$PROGRAM" dike
+expect_text dike/loop.book '| 1.9750 |'
+rm dike/marks.txt
+
 # What another program goes on to write to a book that it has open isn't lost.
 printf 'A | 0.970\n' > dike/marks.txt
 exec 3>> dike/loop.book
