@@ -54,6 +54,8 @@ Each is followed by what the program does until the owner says otherwise.
   `marks.txt`. A folder of that name is just a folder.
 - A link is judged by its target's text. One that stays in the folder is passed over even if it leads
   to nothing. One with a `..` after a name stops the run, since that name may be a link too.
+- A `marks.txt` that's a link can't be followed if any link on its way would stop the run, or if it
+  leads to nothing or in a circle.
 - An unknown or ambiguous point, a name that two routes or two marks share, and routes that depend on
   each other in a circle are mistakes, which stop the whole run. So is a folder with no books.
 - Each file's first mistake is reported. Once all can be read, so is every mistake in the names.

@@ -77,6 +77,9 @@ Hidden files and folders are passed over. Links aren't followed, so one that cou
 out stops the run: a book that's a link, and any link whose target isn't a relative path to something
 visible in FOLDER. To have such a link passed over, start its name with a dot.
 
+FOLDER's `marks.txt` is the one link that's followed, if it leads by relative paths to a visible file
+in FOLDER. If it can't be followed, the run stops: put a copy of the file in its place.
+
 ## What's proved, checked and tested
 
 The proofs run from the bytes that are read to the bytes that are saved. They cover a run that
@@ -117,8 +120,8 @@ src/main.stet, and src/layout.stet says what they mean by a line, a cell and a r
 that the check permits just that, and that no save skips it.
 
 **Only tested:**
-- That the listing reaches every subfolder, finding the books in it, refusing links, and replacing a
-  file safely. Kills, power cuts, failing disks and two runs at once are simulated.
+- That the listing reaches every subfolder, finding the books in it, following or refusing links,
+  and replacing a file safely. Kills, power cuts, failing disks and two runs at once are simulated.
 - That correct files are accepted, including those that the program wrote. The proofs would still
   hold if it refused them.
 - That a number in any other spelling, such as `1.523` or `+.5`, is read at its value. The claims

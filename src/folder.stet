@@ -2,6 +2,7 @@
 import file_changes { Snapshot }
 import file_details
 import io
+import system
 import ./audit
 import ./marks
 
@@ -29,7 +30,47 @@ pub fn list(folder: Path) -> List<io.WalkEntry> {
   entries
 }
 
-pub fn read_marks(folder: Path) -> File { read_file("{folder}/{marks.file_name}", marks.file_name) }
+// The folder's own list of marks is a link, which doesn't lead to anything that a run may read.
+pub data BadMarksLink {}
+
+pub fn read_marks(folder: Path) -> File {
+  path: Path = "{folder}/{marks.file_name}"
+  if io.stat_no_follow(path)?.kind is some(:link) and not can_follow(folder, marks.file_name) {
+    fail BadMarksLink {}
+  }
+
+  read_file(path, marks.file_name)
+}
+
+const max_links = 40  // Linux follows no more in one path, and that ends a circle of them.
+
+// Whether a link leads to something visible in the folder. It takes one name at a time, since the
+// runtime prints advice for programmers as soon as it's asked to follow a link that leads out.
+fn can_follow(folder: Path, link_name: Str) -> Bool {
+  var reached = List<Text>(), ahead: List<Text> = [link_name], links = 0
+  while ahead.pop() is some(step) {
+    if step == ".." { _ = reached.pop() }
+    if step is "" | "." | ".." { continue }
+
+    reached.push(step)
+    name = reached.join("/")
+    path = folder.inside(name) else panic("each step is a plain name")
+    stat = io.stat_no_follow(path) else return false
+    match stat.kind {
+      :folder => {}
+      :link => {
+        target = file_details.link_target(path)
+        links += 1
+        if links > max_links or not is_walked(name, target) { return false }
+        _ = reached.pop()
+        for next in reverse target.split('/').list() { ahead.push(system.decode_file_name(next)) }
+      }
+      else => return ahead.is_empty()
+    }
+  }
+
+  true
+}
 
 // A link behind which there may be books that a run wouldn't read.
 pub data StrayLink { name: Text }

@@ -168,6 +168,10 @@ fn main() -> u8 {
 
         return exit_refused
       }
+      folder.BadMarksLink(_) => return stop(
+        exit_refused,
+        "marks.txt: this is a link that can't be followed; put a copy of the file in its place",
+      )
       folder.StrayLink(link) => return stop(
         exit_refused,
         "{link.name}: this link may lead to books that wouldn't be updated; "
