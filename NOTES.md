@@ -17,7 +17,8 @@ Each is followed by what the program does until the owner says otherwise.
    survey gets a new height from it.
 5. A survey that starts or ends on a recalculated point uses that point's new height.
 6. Every crest point below its design height has a note, and no other point has one.
-7. A mistake in my files changes no book, and a crash never leaves half a book.
+7. A mistake in my files changes no book, and nor does any other run that's refused. A crash never
+   leaves half a book.
 8. No book gets its heights from one marks file while another, in a subfolder that isn't hidden, is
    passed over in silence.
 

@@ -82,9 +82,10 @@ in FOLDER. If it can't be followed, the run stops: put a copy of the file in its
 
 ## What's proved, checked and tested
 
-The proofs run from the bytes that are read to the bytes that are saved. They cover a run that
-doesn't refuse its input or panic. Their two ends are `plan` in src/update.stet and `update_books` in
-src/main.stet, and src/layout.stet says what they mean by a line, a cell and a remark.
+The proofs run from the bytes that are read to the bytes that are saved. Apart from *Refusing*,
+they cover a run that doesn't refuse its input or panic. Their two ends are `plan` in src/update.stet
+and `update_books` in src/main.stet, and src/layout.stet says what they mean by a line, a cell and a
+remark.
 
 **Proved:**
 - *One list of marks.* No height is worked out if the folder's listing has a `marks.txt` in a
@@ -115,6 +116,7 @@ src/main.stet, and src/layout.stet says what they mean by a line, a cell and a r
   code replaces or removes a file, and a dry run saves none. Any other run with a valid command line
   that exits with 0, apart from `--help`, has saved every book that it read and that needed a
   change, and has flagged no route.
+- *Refusing.* A run that's refused, with exit code 2, has saved no book.
 
 **Also checked on every save,** by separate code: nothing changes but those three cells. It's proved
 that the check permits just that, and that no save skips it.

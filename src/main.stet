@@ -155,6 +155,9 @@ fn main() -> u8 {
     }
   }
 
+  // A run that's refused changes no book.
+  claim if result == 2 { folder.File.save never called }
+
   options = cli.read<Options>("levelbook") catch e { return cli.report(e) }
   summary = update_books(options.folder.path(), options.dry_run) catch failure {
     match failure {
