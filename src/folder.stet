@@ -20,8 +20,8 @@ pub data OtherMarks { names: List<Text> }
 
 // Returns all that's in the folder and below it, and isn't hidden.
 pub fn list(folder: Path) -> List<io.WalkEntry> {
-  entries =
-    io.walk(folder, enter: below => not is_hidden(below)).filter(entry => not is_hidden(entry.name))
+  var entries = io.walk(folder, enter: below => not is_hidden(below))
+  entries.retain(entry => not is_hidden(entry.name))
   others = entries.filter(entry => {
     entry.stat.kind is not :folder and entry.name.lower_ascii().ends_with("/{marks.file_name}")
   })
@@ -76,7 +76,7 @@ fn can_follow(folder: Path, link_name: Str) -> Bool {
 pub data StrayLink { name: Text }
 
 // Reads every book in the folder's list, so that no dependent survey is left out.
-pub fn read_books(entries: [io.WalkEntry]) -> List<File> {
+pub fn read_books(take entries: List<io.WalkEntry>) -> List<File> {
   var books = List<File>()
   for entry in entries {
     if not entry.name.lower_ascii().ends_with(".book") {
