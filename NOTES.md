@@ -34,7 +34,7 @@ Each is followed by what the program does until the owner says otherwise.
 - The program touches nothing outside FOLDER, and can't see what's there. So it refuses a link that
   leads out, whether to a folder of books or to a photo.
 - Books aren't edited during a run, as README.md warns. That's the one exception to rule 1: an edit
-  that's saved in the instant before a book is replaced is lost, and no swap of files prevents it.
+  that's saved in the instant before a book is replaced is lost. The owner accepts that.
 - Numbers are never rounded as they're read. A reading or a height has up to 4 decimals, a distance
   3 and a tolerance 1. A decimal comma is refused.
 - To keep the arithmetic from overflowing, a reading, an official or design height and the distance
@@ -52,7 +52,7 @@ Each is followed by what the program does until the owner says otherwise.
   and a point's doesn't start with `#`. A remark may be in any encoding that extends ASCII.
 - Lines end with LF or CR LF, and keep their ends.
 - Marks in subfolders are reported before any other mistake in the files, even if FOLDER has no
-  `marks.txt`. A folder of that name is just a folder.
+  `marks.txt`. A folder that's named `marks.txt` doesn't count as marks.
 - A link is judged by its target's text. One that stays in the folder is passed over even if it leads
   to nothing. One with a `..` after a name stops the run, since that name may be a link too.
 - A `marks.txt` that's a link can't be followed if any link on its way would stop the run, or if it
