@@ -3,10 +3,9 @@
 ## Open questions
 Each is followed by what the program does until the owner says otherwise.
 
-- **May FOLDER's `marks.txt` be a link to `east/marks.txt`?** A link to a visible file is to keep
-  working, but a subfolder may not have a file of that name. The second rule wins, and the run stops.
-- **Should a `Marks.TXT` beside FOLDER's own `marks.txt` stop the run too?** Only subfolders were
-  asked for, so it's still passed over without a word.
+- **May a run erase a `check` note from a row that's no longer a sight?** It can't tell one that it
+  wrote from one that was typed, and a book without sights is to get just what it got before. So the
+  note is refused, with its line, and has to be removed by hand.
 
 ## Rules that must always hold
 1. My raw readings and remarks never change.
@@ -16,11 +15,16 @@ Each is followed by what the program does until the owner says otherwise.
 4. A route outside tolerance is flagged for as long as those heights are in its book, and no other
    survey gets a new height from it.
 5. A survey that starts or ends on a recalculated point uses that point's new height.
-6. Every crest point below its design height has a note, and no other point has one.
+6. Every crest point below its design height has a `LOW by` note, and no other point has one.
 7. A mistake in my files changes no book, and nor does any other run that's refused. A crash never
    leaves half a book.
-8. No book gets its heights from one marks file while another, in a subfolder that isn't hidden, is
-   passed over in silence.
+8. No book gets its heights from one marks file while another is passed over in silence, whether
+   that's in a subfolder that isn't hidden, or beside it in other capitals.
+9. Adding, removing or misreading an intermediate sight never changes another row's correction,
+   height or note, in any book. So no survey starts or ends on a sight, and a check flags no route.
+10. In a recalculated route, a sight's height differs from that of the point that ends its stretch by
+    exactly the difference of their readings.
+11. A book without sights gets just what it got before there were sights.
 
 ## Other rules
 - A route outside tolerance gets new heights itself, so that its crest points are still compared
@@ -29,8 +33,13 @@ Each is followed by what the program does until the owner says otherwise.
   revised mark, and supplies none. Its own closing error isn't judged meanwhile, even if it's a loop,
   whose error needs no height.
 - An error exactly at the limit is within tolerance.
-- A route may not pass through an official mark, since that mark would have two heights. It has to
-  end there, and another start.
+- A route may not have a turning point on an official mark, since that mark would have two heights.
+  It has to end there, and another start, or else read the mark as a sight.
+- `IS` is in capitals, and only spaces part it from its reading. Any other spelling is refused.
+- While a route is NOT UPDATED, a sight keeps its numbers even if its reading is changed, and that
+  includes a correction left from a faked turning point. A new row there gets no height, and only
+  the flag `NOT UPDATED`.
+- A check that agrees exactly says `check 0.0 mm`.
 - The program touches nothing outside FOLDER, and can't see what's there. So it refuses a link that
   leads out, whether to a folder of books or to a photo.
 - Books aren't edited during a run, as README.md warns. That's the one exception to rule 1: an edit
@@ -44,15 +53,19 @@ Each is followed by what the program does until the owner says otherwise.
 - Every run recalculates every route, so a corrected reading is followed just as a revised mark is.
 - A book that needs no change isn't rewritten, and `marks.txt` never is.
 - Text in the correction or note column that the program wouldn't have written is refused, and not
-  overwritten. That includes a correction with no height beside it. So is anything but a number in
-  the height column. A number there is always replaced, even a design height that has slipped.
+  overwritten. That includes a correction with no height beside it, and a check in a row that isn't
+  a sight. So is anything but a number in the height column. A number there is always replaced, even
+  a design height that has slipped.
 - A book is replaced by a new file, so a hard link to it keeps the old heights.
 - The program's three columns are padded to line up, in the heading too. No other spacing changes.
 - A name is matched exactly, including its case. It's UTF-8, without `|`, `@` or control characters,
   and a point's doesn't start with `#`. A remark may be in any encoding that extends ASCII.
 - Lines end with LF or CR LF, and keep their ends.
-- Marks in subfolders are reported before any other mistake in the files, even if FOLDER has no
-  `marks.txt`. A folder that's named `marks.txt` doesn't count as marks.
+- Other marks files are reported before any other mistake in the files, and those in subfolders even
+  if FOLDER has no `marks.txt`. A folder that's named `marks.txt` doesn't count as marks.
+- A `Marks.TXT` with no `marks.txt` beside it is FOLDER's own on a disk that ignores capitals. On any
+  other, `marks.txt` is reported as missing.
+- FOLDER's `marks.txt` may not be a link to another marks file, such as `east/marks.txt`.
 - A link is judged by its target's text. One that stays in the folder is passed over even if it leads
   to nothing. One with a `..` after a name stops the run, since that name may be a link too.
 - A `marks.txt` that's a link can't be followed if any link on its way would stop the run, or if it
