@@ -71,7 +71,8 @@ A book has any number of routes, each with a title, this heading, and a row for 
 
 Only FOLDER's own `marks.txt` counts. A file or a link of that name in a subfolder, at any depth and
 in any mix of capitals, stops the run, even if its heights agree or it has no books beside it. Each
-one is named. Merge the two, rename that one, or run the subfolder by itself.
+one is named. Merge the two, rename that one, or run the subfolder by itself. A `Marks.TXT`, or any
+other mix of capitals, beside FOLDER's own `marks.txt` stops the run in the same way.
 
 Hidden files and folders are passed over. Links aren't followed, so one that could leave a survey
 out stops the run: a book that's a link, and any link whose target isn't a relative path to something

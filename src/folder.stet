@@ -15,19 +15,25 @@ pub fn File.contents(self) -> [u8] { @snapshot.bytes else panic("a File exists")
 // Makes other runs on this folder wait until the result is dropped.
 pub fn lock(folder: Path) -> io.Lock { io.lock("{folder}/") }
 
-// Lists of marks in subfolders, by their paths in the folder. A run wouldn't use their heights.
+// Lists of marks besides the folder's own, by their paths in it. A run wouldn't use their heights.
 pub data OtherMarks { names: List<Text> }
 
 // Returns all that's in the folder and below it, and isn't hidden.
 pub fn list(folder: Path) -> List<io.WalkEntry> {
   var entries = io.walk(folder, enter: below => not is_hidden(below))
   entries.retain(entry => not is_hidden(entry.name))
-  others = entries.filter(entry => {
-    entry.stat.kind is not :folder and entry.name.lower_ascii().ends_with("/{marks.file_name}")
-  })
-
+  has_own = entries.any(entry => entry.name == marks.file_name)
+  others =
+    entries.filter(entry => entry.stat.kind is not :folder and is_other_marks(entry.name, has_own))
   if not others.is_empty() { fail OtherMarks { names: others.map(entry => entry.name) } }
   entries
+}
+
+// On a disk that ignores capitals, a Marks.TXT by itself is the folder's own list.
+fn is_other_marks(name: Str, has_own: Bool) -> Bool {
+  lower = name.lower_ascii()
+  lower.ends_with("/{marks.file_name}")
+    or (has_own and lower == marks.file_name and name != marks.file_name)
 }
 
 // The folder's own list of marks is a link, which doesn't lead to anything that a run may read.

@@ -58,6 +58,13 @@ spec fn is_marks_in_subfolder(entry: io.WalkEntry) -> Bool {
     and not entry.name.contains("/.")
 }
 
+spec fn is_marks_beside_own(entry: io.WalkEntry, entries: [io.WalkEntry]) -> Bool {
+  entry.name.lower_ascii() == "marks.txt"
+    and entry.name != "marks.txt"
+    and entry.stat.kind is not :folder
+    and any own in entries { own.name == "marks.txt" }
+}
+
 fn update_books(path: Path, is_dry_run: Bool) -> Summary {
   claim if is_dry_run { folder.File.save never called }
 
@@ -65,11 +72,11 @@ fn update_books(path: Path, is_dry_run: Bool) -> Summary {
   claim before folder.read_marks(from) { from == path and folder.lock(path) returned _ }
   claim before folder.read_books(given) { last folder.list returned entries and given == entries }
 
-  // No height is worked out while a subfolder has marks that would be passed over.
+  // No height is worked out while there are other marks, which would be passed over.
   claim before update.plan(_, _) {
-    last io.walk(from, _, _) returned entries
-      and from == path
-      and every entry in entries { not is_marks_in_subfolder(entry) }
+    last io.walk(from, _, _) returned entries and from == path and every entry in entries {
+      not is_marks_in_subfolder(entry) and not is_marks_beside_own(entry, entries)
+    }
   }
 
   // The plan is made from the marks and from all the books that were read.
@@ -164,8 +171,13 @@ fn main() -> u8 {
       io.Error(cause) => return stop(exit_refused, "{cause.unquoted()}")
       NoBooks(_) => return stop(exit_refused, "the folder has no field books (*.book)")
       folder.OtherMarks(others) => {
-        advice = "merge the two, rename this one, or run the subfolder by itself"
         for name in others.names {
+          advice = if name.has('/') {
+            "merge the two, rename this one, or run the subfolder by itself"
+          } else {
+            "merge the two, or rename this one"
+          }
+
           complain("{name}: only FOLDER's own marks.txt counts; {advice}")
         }
 

@@ -167,6 +167,40 @@ test "marks in a hidden folder or under another name are passed over" with scena
   })
 }
 
+test "marks in other capitals beside the folder's own stop the run" with scenarios {
+  with_dike(() => {
+    name = each("Marks.TXT", "MARKS.TXT", "marks.txT")
+    write_file("dike/{name}", each(lowered_marks, "A | 0\nB | 0.002\n"))
+    advice = "only FOLDER's own marks.txt counts; merge the two, or rename this one"
+    expect run_command(each("dike", "--dry-run dike"))
+      == CommandResult { exit_code: 2, stderr: "levelbook: {name}: {advice}\n" }
+    expect is_untouched()
+
+    write_file("dike/west/marks.txt", lowered_marks)
+    expect run_command("dike").stderr
+      == "levelbook: {name}: {advice}\n{refusal_of_marks(["west/marks.txt"]).stderr}"
+  })
+}
+
+test "a name that's only like the folder's own marks is passed over" with scenarios {
+  with_dike(() => {
+    name = each("Old-Marks.TXT", "Marks.TXT.bak", ".Marks.TXT", "Marks.TXT/photo.jpg")
+    write_file("dike/{name}", lowered_marks)
+    expect run_command("dike").exit_code == 0 and is_updated()
+  })
+}
+
+test "marks in other capitals aren't a second list if there's no first" with scenarios {
+  with_dike(() => {
+    scenarios.remove_file("dike/marks.txt")
+    write_file("dike/Marks.TXT", lowered_marks)
+    expect run_command("dike") == CommandResult {
+      exit_code: 2,
+      stderr: "levelbook: dike/marks.txt: no such file or folder\n",
+    }
+  })
+}
+
 table Subfolder | path: Str   | is_hidden: Bool {
   plain         | "east"      | false
   dotted        | "v1.2"      | false

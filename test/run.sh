@@ -93,6 +93,17 @@ for target in ../marks.txt gone ../../elsewhere "$PWD/dike/marks.txt"; do
   rm dike/2026/marks.txt
 done
 
+# That stays so if the folder's own marks.txt is a link to the other list.
+for other in 2026/marks.txt Marks.TXT; do
+  mv dike/marks.txt "dike/$other"
+  ln -s "$other" dike/marks.txt
+  expect_exit 2 "$PROGRAM" dike
+  expect_text err "$other: only FOLDER's own marks.txt counts"
+  cmp before dike/loop.book
+  rm dike/marks.txt
+  mv "dike/$other" dike/marks.txt
+done
+
 # A marks.txt that's a link which can't be followed gets one line, with advice that works.
 mv dike/marks.txt dike/2026/official.txt
 for place in elsewhere dike/.attic; do cp dike/2026/official.txt $place/marks.txt; done
