@@ -12,6 +12,8 @@ pub data Point {
   name: Text,
   source_route: Text?,  // the ROUTE of "NAME @ ROUTE", which only a route's ends may have
   design: Level?,       // only a crest point has one
+  sight: Level?,        // the reading of an intermediate sight, which takes no part in the legs
+  legs_before: Size,    // how many of the route's legs end in this row or above it
   old_correction: Written?,
   old_height: Written?,
   was_out_of_tolerance: Bool,  // whether the row's note says so of those two numbers
@@ -22,15 +24,17 @@ pub data Route {
   name: Text,
   tolerance: Tolerance,
   heading_line: Int,
-  points: List<Point>,
-  legs: Legs,
-} where points.size == legs.size + 1
+  points: List<Point>,  // one for each row
+  legs: Legs,           // from each point that isn't a sight to the next such point
+} where points.size > legs.size
 
 pub fn Route.start(self) -> read Point { @points[0] }
 
-pub fn Route.end(self) -> read Point { @points[@legs.size] }
+pub fn Route.end(self) -> read Point { @points[@points.size - 1] }
 
 const default_tolerance: Tolerance = 120
+
+const sight_prefix = "IS "
 
 // The remark comes after these. It's last so that it may contain anything, even a |.
 pub const headings: List<Text> = [
@@ -60,10 +64,15 @@ pub spec fn is_point_in(point: Point, row: [u8]) -> Bool {
     })
     and point.design == units.read_level(text_in(row, 4))
     and (point.design is none) == text_in(row, 4).is_empty()
+    and point.sight == sight_in(row)
     and point.old_correction == units.read_millimeters(text_in(row, 5))
     and point.old_height == units.read_meters(text_in(row, 6))
     and point.was_out_of_tolerance == notes.is_warning(layout.cell(row, 7))
     and may_be_overwritten(row)
+}
+
+spec fn sight_in(row: [u8]) -> Level? {
+  units.read_level((try text_in(row, 2).strip_prefix("IS ")).trim_chars(" "))
 }
 
 // The three cells that this program fills hold a height, and otherwise only what it could have
@@ -80,10 +89,30 @@ spec fn is_correction(text: Str) -> Bool {
 }
 
 // The back reading is on the point that a leg leaves, and the rest on the one that it reaches.
-spec fn is_leg_between(leg: Leg, from: [u8], to: [u8]) -> Bool {
-  units.read_level(text_in(from, 1)) == leg.back
-    and units.read_level(text_in(to, 2)) == leg.fore
-    and units.read_distance(text_in(to, 3)) == leg.distance
+spec fn has_readings_of(legs: [Leg], point: Point, row: [u8]) -> Bool {
+  if point.sight is not none { return true }
+  (if legs.get(point.legs_before) is some(left) { units.read_level(text_in(row, 1)) == left.back })
+    and if legs.get(point.legs_before - 1) is some(reached) {
+      units.read_level(text_in(row, 2)) == reached.fore
+        and units.read_distance(text_in(row, 3)) == reached.distance
+    }
+}
+
+// After the first point, each that isn't a sight ends one more leg.
+spec fn count_legs(points: [Point]) -> Bool {
+  every at, point in points {
+    if at == 0 {
+      point.sight is none and point.legs_before == 0
+    } else {
+      point.legs_before == points[at - 1].legs_before + if point.sight is none { 1 } else { 0 }
+    }
+  }
+}
+
+// The legs run from the first point to the last, through every point that isn't a sight.
+pub spec fn Route.is_joined_by_legs(self) -> Bool {
+  last = @points[@points.size - 1]
+  count_legs(@points) and last.sight is none and last.legs_before == @legs.size
 }
 
 // The line is "route NAME" or "route NAME tolerance MM". Without a tolerance, that's 12 mm.
@@ -119,16 +148,11 @@ pub spec fn is_read_from(route: Route, file: Str, contents: [u8]) -> Bool {
     and is_under_title(route, contents)
     and has_row_at(contents, route.heading_line)
     and route.is_in_line_order()
-    and (every point in route.points {
+    and route.is_joined_by_legs()
+    and every point in route.points {
       has_row_at(contents, point.place.line)
         and is_point_in(point, line_at(contents, point.place.line))
-    })
-    and every at, leg in route.legs {
-      is_leg_between(
-        leg,
-        line_at(contents, route.points[at].place.line),
-        line_at(contents, route.points[at + 1].place.line),
-      )
+        and has_readings_of(route.legs, point, line_at(contents, point.place.line))
     }
 }
 
@@ -139,7 +163,7 @@ pub spec fn Route.is_in_line_order(self) -> Bool {
   }
 }
 
-pub spec fn Route.last_line(self) -> Int { @points[@legs.size].place.line }
+pub spec fn Route.last_line(self) -> Int { @points[@points.size - 1].place.line }
 
 pub spec fn Route.has_line(self, number: Int) -> Bool {
   number == @heading_line or any point in @points { point.place.line == number }
@@ -222,12 +246,13 @@ fn parse_route(title: Line, table: [Line]) -> Route {
     fail title.place.mistake("the route {name} needs at least two points")
   }
 
-  var points = List<Point>(), legs = List<Leg>()
+  var points = List<Point>(), legs = List<Leg>(), leg_start = 0
   for at, row in rows {
-    invariant points.size == at and legs.size == max(at - 1, 0)
+    invariant points.size == at and legs.size <= max(at - 1, 0)
 
     is_first = at == 0
     is_last = at == rows.size - 1
+    sight = parse_sight(row, is_end: is_first or is_last)
     if is_first and not (row.fore.is_empty() and row.distance.is_empty()) {
       fail row.place.mistake("a route's first point has no fore reading and no distance")
     }
@@ -236,8 +261,12 @@ fn parse_route(title: Line, table: [Line]) -> Route {
       fail row.place.mistake("a route's last point has no back reading")
     }
 
-    if not is_first { legs.push(parse_leg(rows[at - 1], row)) }
-    points.push(parse_point(row, is_end: is_first or is_last))
+    if not is_first and sight is none {
+      legs.push(parse_leg(rows[leg_start], row))
+      leg_start = at
+    }
+
+    points.push(parse_point(row, sight, legs_before: legs.size, is_end: is_first or is_last))
   }
 
   Route { place: title.place, name, tolerance, heading_line: heading.place.line, points, legs }
@@ -299,10 +328,25 @@ fn parse_leg(from: Row, to: Row) -> Leg {
   }
 }
 
-fn parse_point(row: Row, is_end: Bool) -> Point {
+// Returns the row's reading if it's an intermediate sight.
+fn parse_sight(row: Row, is_end: Bool) -> Level? {
+  reading = try row.fore.strip_prefix(sight_prefix)
+  if is_end {
+    fail row.place.mistake("a route can't start or end with an intermediate sight")
+  }
+
+  if not row.back.is_empty() or not row.distance.is_empty() or row.point.has('@') {
+    fail row.place.mistake("an intermediate sight has no back reading, no distance and no @")
+  }
+
+  parse_level(row.place, "sight's reading", reading.trim_chars(" "))
+}
+
+fn parse_point(row: Row, sight: Level?, legs_before: Size, is_end: Bool) -> Point {
+  claim if succeeds { result.sight == sight and result.legs_before == legs_before }
   claim if succeeds {
     every line: Line {
-      if row.is_split_from(line) {
+      if row.is_split_from(line) and sight == sight_in(line.bytes) {
         result.place == line.place and is_point_in(result, line.bytes)
       }
     }
@@ -329,6 +373,8 @@ fn parse_point(row: Row, is_end: Bool) -> Point {
     } else {
       parse_level(row.place, "design height", row.design)
     },
+    sight,
+    legs_before,
     old_correction: parse_old_correction(row),
     old_height: parse_old_height(row),
     was_out_of_tolerance: row.note.starts_with(notes.Flag.out_of_tolerance.text),

@@ -36,6 +36,8 @@ test "a book's routes are read around its remarks" {
     name: "C 1",
     source_route: none,
     design: 35_000,
+    sight: none,
+    legs_before: 1,
     old_correction: -2,
     old_height: 34_568,
     was_out_of_tolerance: false,
@@ -72,6 +74,40 @@ test "a mistake in a row is reported with its line" {
   expect mistake_in_rows(["A|1", "B|1|1|5"]) == "b:4: a route's last point has no back reading"
   expect mistake_in_rows([each("|1", "A@|1", "@r|1"), "B||1|5"]) == "b:3: a name is missing"
   expect mistake_in_rows(["A|1", "P@r|1|1|5", "B||1|5"]).starts_with("b:4: only a route's first")
+}
+
+test "a leg runs past the sights in it" {
+  rows: List<Text> = ["A|1.5", "K||IS 0.11", "L||IS   -.5", "P|1.2|0.1|100", "M||IS +2", "B||2|150"]
+  crest = parse("b", route("r", rows))[0]
+  expect crest.legs == [
+    Leg { back: 15_000, fore: 1_000, distance: 100_000 },
+    Leg { back: 12_000, fore: 20_000, distance: 150_000 },
+  ]
+  expect crest.points.map(point => point.sight) == [none, 1_100, -5_000, none, 20_000, none]
+  expect crest.points.map(point => point.legs_before) == [0, 0, 0, 1, 1, 2]
+  expect crest.end().name == "B"
+}
+
+test "a mistake in a sight is reported with its line" {
+  expect mistake_in_rows(["A|1", each("K|1|IS 1", "K||IS 1|5", "K @ r||IS 1"), "B||1|5"])
+    == "b:4: an intermediate sight has no back reading, no distance and no @"
+  at_end = "a route can't start or end with an intermediate sight"
+  expect mistake_in_rows(["K||IS 1", "A|1", "B||1|5"]) == "b:3: {at_end}"
+  expect mistake_in_rows(["A|1", "B|1|1|5", "K||IS 1"]) == "b:5: {at_end}"
+}
+
+test "a sight's reading follows the usual rules" {
+  reading = each("1,5", "0.00001", "100001", "1e3", "1 5", "IS 1", "\t1")
+  expect mistake_in_rows(["A|1", "K||IS {reading}", "B||1|5"])
+    .starts_with("b:4: the sight's reading \"{reading}\" isn't")
+}
+
+test "a row without IS and a space is no sight" {
+  fore = each("IS", "IS1", "is 1", "IS\t1", "1 IS")
+  expect mistake_in_rows(["A|1", "K||{fore}", "B||1|5"])
+    .starts_with("b:4: the fore reading \"{fore}\" isn't")
+  expect mistake_in_rows(["A|1", "K||1|5", "L||IS 1", "B||1|5"])
+    == "b:4: the back reading is missing"
 }
 
 test "what was written in the wrong column is refused" {

@@ -65,7 +65,7 @@ fn known_height(anchor: Anchor, earlier: [Outcome]) -> Tenths? {
   match anchor {
     :mark(height) => height
     :surveyed(id) => match earlier[id.route] {
-      :adjusted(source) if source.is_within_tolerance() => source.heights[id.point]
+      :adjusted(source) if source.is_within_tolerance() => source.heights[id.legs_before]
       :adjusted(_) | :held => none
     }
   }
@@ -81,8 +81,8 @@ spec fn is_sound(anchor: Anchor, outcomes: [Outcome]) -> Bool {
 spec fn has_height(anchor: Anchor, height: Int, outcomes: [Outcome]) -> Bool {
   match anchor {
     :mark(official) => height == official
-    :surveyed(id) =>
-      outcomes.get(id.route) is some(:adjusted(source)) and source.heights.get(id.point) == height
+    :surveyed(id) => outcomes.get(id.route) is some(:adjusted(source))
+      and source.heights.get(id.legs_before) == height
   }
 }
 

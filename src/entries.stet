@@ -1,6 +1,7 @@
 // Decides what goes in the three cells of a row that this program fills.
 import ./book { Point, Route }
 import ./cascade { Outcome }
+import ./leveling { Adjustment, Leg }
 import ./notes { Closure, Flag, Note }
 import ./units { Level, Tenths }
 
@@ -9,18 +10,27 @@ pub data Entry { correction: Tenths?, height: Tenths?, note: Note }
 // What belongs in the row of the route's point at this position.
 pub spec fn is_entry_for(entry: Entry, route: Route, outcome: Outcome, at: Int) -> Bool {
   0 <= at < route.points.size
-    and has_numbers_of(entry, route.points[at], outcome, at)
+    and has_numbers_of(entry, route.points[at], route.legs, outcome)
     and has_flag_of(entry.note, route.points[at], outcome)
-    and has_closure_of(entry.note, outcome, is_last: at == route.legs.size)
+    and has_closure_of(entry.note, outcome, is_last: at == route.points.size - 1)
     and has_crest_note(entry, route.points[at].design)
 }
 
 // A survey that's held gets no new numbers, and any other gets those of its adjustment.
-spec fn has_numbers_of(entry: Entry, point: Point, outcome: Outcome, at: Int) -> Bool {
-  match outcome {
-    :held => entry.height == point.old_height and entry.correction == point.old_correction
-    :adjusted(adjustment) => entry.height is some(height)
-      and adjustment.heights.get(at) == height
+spec fn has_numbers_of(entry: Entry, point: Point, legs: [Leg], outcome: Outcome) -> Bool {
+  :adjusted(adjustment) = outcome
+    else return entry.height == point.old_height and entry.correction == point.old_correction
+
+  at = point.legs_before
+  height = entry.height else return false
+  if point.sight is some(reading) {
+    entry.correction is none
+      and adjustment.heights.get(at) is some(above)
+      and legs.get(at) is some(leg)
+      and adjustment.corrections.get(at) is some(share)
+      and height == above + leg.back - reading + share
+  } else {
+    adjustment.heights.get(at) == height
       and if entry.correction is some(share) {
         adjustment.corrections.get(at - 1) == share
       } else {
@@ -72,17 +82,25 @@ pub fn entry_for(route: Route, outcome: Outcome, at: Size) -> Entry {
 
   point = route.points[at]
   :adjusted(adjustment) = outcome else return held_entry(point)
-  height = adjustment.heights[at]
+  (correction, height) = new_numbers(point, route.legs, adjustment)
   closure = Closure { error: adjustment.closing_error, limit: adjustment.limit }
   Entry {
-    correction: if at == 0 { none } else { adjustment.corrections[at - 1] },
+    correction,
     height,
     note: Note {
       flag: if adjustment.is_within_tolerance() { none } else { Flag.out_of_tolerance },
       shortfall: shortfall(point.design, height),
-      closure: if at == route.legs.size { closure } else { none },
+      closure: if at == route.points.size - 1 { closure } else { none },
     },
   }
+}
+
+// A row's correction and height. A sight shows no correction, so that the column still cancels the
+// closing error.
+fn new_numbers(point: Point, legs: [Leg], adjustment: Adjustment) -> (Tenths?, Tenths) {
+  at = point.legs_before
+  if point.sight is some(reading) { return (none, adjustment.sight_height(legs, at, reading)) }
+  (if at == 0 { none } else { adjustment.corrections[at - 1] }, adjustment.heights[at])
 }
 
 fn held_entry(point: Point) -> Entry {

@@ -37,3 +37,37 @@ test "a held survey keeps its numbers, and its crest notes go by those" {
   expect notes_of(:held)
     == ["NOT UPDATED", "NOT UPDATED; LOW by 100.0 mm", "NOT UPDATED", "NOT UPDATED"]
 }
+
+// K was a faked turning point, and still has its numbers from then. L has never had a height.
+fn sighted_route() -> Route {
+  rows: List<Text> = [
+    "A|1.5",
+    "K||IS 0.11||3.4|-0.3|3.3",
+    "P|1.2|0.1|100",
+    "L||IS 1.203",
+    "B||2.098|150",
+  ]
+  book.parse("b", samples.route("r", rows))[0]
+}
+
+fn sighted_entries(end: Tenths) -> List<Entry> {
+  route = sighted_route()
+  entries_for(route, :adjusted(leveling.adjust(route.legs, 20_000, end, 120)))
+}
+
+test "a sight's height has the whole correction of its stretch, and its own cell has none" {
+  rows = sighted_entries(25_000)
+  expect rows.map(row => row.height) == [20_000, 33_892, 33_992, 33_950, 25_000]
+  expect rows.map(row => row.correction) == [none, none, -8, none, -12]
+  expect rows.map(row => row.note.text())
+    == ["", "LOW by 10.8 mm", "", "", "error +2.0 mm, limit 6.0 mm"]
+}
+
+test "a sight gets its route's flags, and keeps its numbers while the route is held" {
+  expect sighted_entries(24_800)[1].note.text() == "OUT OF TOLERANCE; LOW by 18.8 mm"
+
+  held = entries_for(sighted_route(), :held)
+  expect held[1].correction == -3 and held[1].height == 33_000
+  expect held[1].note.text() == "NOT UPDATED; LOW by 100.0 mm"
+  expect held[3].height is none and held[3].note.text() == "NOT UPDATED"
+}

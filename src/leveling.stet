@@ -13,7 +13,7 @@ pub data Adjustment {
   closing_error: Tenths,      // the measured height of the last point, less its known height
   limit: Limit,               // the largest closing error that's within tolerance
   corrections: List<Tenths>,  // one for each leg
-  heights: List<Tenths>,      // one for each point, including the first and the last
+  heights: List<Tenths>,      // one for each end of a leg, from the route's start to its end
 }
 
 pub spec fn measured_rise(legs: [Leg]) -> Int { legs.sum(leg => leg.back - leg.fore) }
@@ -65,6 +65,12 @@ pub fn adjust(legs: Legs, start: Tenths, end: Tenths, tolerance: Tolerance) -> A
     heights: carry_heights(start, legs, corrections),
     corrections,
   }
+}
+
+// The height of an intermediate sight in the leg at this position. It has the leg's whole
+// correction, since it was read from the same setup as the leg's end.
+pub fn Adjustment.sight_height(self, legs: [Leg], at: Size, reading: Level) -> Tenths {
+  @heights[at] + legs[at].back - reading + @corrections[at]
 }
 
 // Closing errors are whole tenths, so rounding the limit down doesn't change which of them pass.

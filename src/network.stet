@@ -5,8 +5,9 @@ import ./marks { Marks }
 import ./text_file { Mistake }
 import ./units { Level }
 
-// One of the points of a route, which is given by its position in a list.
-pub data PointId { route: Size, point: Size }
+// One of the turning points of a route, which is given by its position in a list. The point goes
+// by the legs before it, so sights make no difference to it.
+pub data PointId { route: Size, legs_before: Size }
 
 // What one end of a route is tied to.
 pub type Anchor = mark(Level) | surveyed(PointId)
@@ -25,21 +26,31 @@ spec fn names_point(end: Point, route: Route, position: Int) -> Bool {
 }
 
 spec fn answers_to(route: Route, position: Int, key: (Text, Text?)) -> Bool {
-  0 < position < route.legs.size
+  0 < position < route.points.size - 1
+    and route.points[position].sight is none
     and route.points[position].name == key.0
     and (key.1 is none or key.1 == route.name)
 }
 
+spec fn is_known_as(route: Route, legs_before: Int, key: (Text, Text?)) -> Bool {
+  any position, point in route.points {
+    answers_to(route, position, key) and point.legs_before == legs_before
+  }
+}
+
 // The anchor is the mark that the row names, or else the one point of all the routes that it names.
+// That's never a sight.
 pub spec fn is_anchor_of(anchor: Anchor, end: Point, official: Marks, routes: [Route]) -> Bool {
   match anchor {
     :mark(height) => names_mark(end, official) and official.get(end.name) == height
     :surveyed(id) => not names_mark(end, official)
       and id.route < routes.size
-      and names_point(end, routes[id.route], id.point)
+      and is_known_as(routes[id.route], id.legs_before, (end.name, end.source_route))
       and every at, route in routes {
-        every position in 0..route.points.size {
-          if names_point(end, route, position) { at == id.route and position == id.point }
+        every position, point in route.points {
+          if names_point(end, route, position) {
+            at == id.route and point.legs_before == id.legs_before
+          }
         }
       }
   }
@@ -47,7 +58,12 @@ pub spec fn is_anchor_of(anchor: Anchor, end: Point, official: Marks, routes: [R
 
 pub spec fn is_tied(survey: Survey, official: Marks, routes: [Route]) -> Bool {
   is_anchor_of(survey.start, survey.route.points[0], official, routes)
-    and is_anchor_of(survey.end, survey.route.points[survey.route.legs.size], official, routes)
+    and is_anchor_of(
+      survey.end,
+      survey.route.points[survey.route.points.size - 1],
+      official,
+      routes,
+    )
 }
 
 pub spec fn routes_of(surveys: [Survey]) -> [Route] { surveys.map(survey => survey.route) }
@@ -136,8 +152,8 @@ fn naming_mistakes(official: Marks, routes: [Route]) -> List<Mistake> {
       first_uses[route.name] = route.place
     }
 
-    for point in route.points[1..route.legs.size] {
-      if official.has(point.name) {
+    for point in route.points[1..route.points.size - 1] {
+      if point.sight is none and official.has(point.name) {
         mistakes.push(
           point.place.mistake(
             "{point.name} is an official mark, so end the route here and start another"
@@ -150,33 +166,37 @@ fn naming_mistakes(official: Marks, routes: [Route]) -> List<Mistake> {
   mistakes
 }
 
-// The points that the routes measure, which are all but their ends. The key is a point's name and
-// its route's. Each is also listed with no route, so that either way of naming it is one lookup.
+// The routes' turning points, which are all but their ends and their sights. The key is a point's
+// name and its route's. Each is also listed with no route, so that either way of naming it is one
+// lookup.
 type PointIndex { points: Map<(Text, Text?), List<PointId>> }
 
-spec fn PointIndex.lists(self, key: (Text, Text?), route: Int, position: Int) -> Bool {
-  @points.get(key) is some(ids) and any id in ids { id.route == route and id.point == position }
+spec fn PointIndex.lists(self, key: (Text, Text?), route: Int, point: Point) -> Bool {
+  @points.get(key) is some(ids)
+    and any id in ids { id.route == route and id.legs_before == point.legs_before }
 }
 
 // Whatever is listed under a key answers to it.
 spec fn PointIndex.is_sound(self, routes: [Route]) -> Bool {
   every key, ids in @points {
     every id in ids {
-      id.route < routes.size and answers_to(routes[id.route], id.point, key)
+      id.route < routes.size and is_known_as(routes[id.route], id.legs_before, key)
     }
   }
 }
 
-// The route's points before `end` are listed both ways.
+// The route's turning points before `end` are listed both ways.
 spec fn PointIndex.covers(self, route: Route, at: Int, end: Int) -> Bool {
-  every position in 1..min(end, route.legs.size) {
-    name = route.points[position].name
-    @lists((name, none), at, position) and @lists((name, route.name), at, position)
+  every position in 1..min(end, route.points.size - 1) {
+    point = route.points[position]
+    if point.sight is none {
+      @lists((point.name, none), at, point) and @lists((point.name, route.name), at, point)
+    }
   }
 }
 
 spec fn PointIndex.is_of(self, routes: [Route]) -> Bool {
-  @is_sound(routes) and every at, route in routes { @covers(route, at, route.legs.size) }
+  @is_sound(routes) and every at, route in routes { @covers(route, at, route.points.size) }
 }
 
 fn PointIndex.new(routes: [Route]) -> PointIndex {
@@ -185,16 +205,17 @@ fn PointIndex.new(routes: [Route]) -> PointIndex {
   var index = PointIndex { points: Map() }
   for at, route in routes {
     invariant index.is_sound(routes)
-    invariant every done in 0..at { index.covers(routes[done], done, routes[done].legs.size) }
+    invariant every done in 0..at { index.covers(routes[done], done, routes[done].points.size) }
 
-    for position in 1..route.legs.size {
+    for position in 1..route.points.size - 1 {
       invariant index.is_sound(routes) and index.covers(route, at, position)
-      invariant every done in 0..at { index.covers(routes[done], done, routes[done].legs.size) }
+      invariant every done in 0..at { index.covers(routes[done], done, routes[done].points.size) }
 
-      id = PointId { route: at, point: position }
-      name = route.points[position].name
-      index.add((name, none), id)
-      index.add((name, route.name), id)
+      point = route.points[position]
+      if point.sight is not none { continue }
+      id = PointId { route: at, legs_before: point.legs_before }
+      index.add((point.name, none), id)
+      index.add((point.name, route.name), id)
     }
   }
 
@@ -325,7 +346,8 @@ fn rearrange(surveys: [Survey], order: [Int]) -> List<Survey> {
 
 spec fn is_renumbered(before: Anchor, after: Anchor, order: [Int]) -> Bool {
   match (before, after) {
-    (:surveyed(was), :surveyed(now)) => now.point == was.point and order.get(now.route) == was.route
+    (:surveyed(was), :surveyed(now)) =>
+      now.legs_before == was.legs_before and order.get(now.route) == was.route
     else => after == before and after is :mark(_)
   }
 }

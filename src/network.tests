@@ -9,7 +9,7 @@ fn mistakes_in(routes: [Text]) -> List<Text> {
   []
 }
 
-fn at(route: Size, point: Size) -> Anchor { :surveyed(PointId { route, point }) }
+fn at(route: Size, legs_before: Size) -> Anchor { :surveyed(PointId { route, legs_before }) }
 
 test "a route comes after those that it takes heights from" {
   surveys = link_book([
@@ -30,6 +30,20 @@ test "a point may be measured twice, but a route that uses it has to choose" {
     == ["b:14: both spring and fall measure P; choose one, as in \"P @ spring\""]
   expect mistakes_in([flat_route("out", ["A", "P", "P", "A"]), flat_route("spur", ["P@out", "B"])])
     == ["b:9: the route out has more than one point P, so they need different names"]
+}
+
+test "a sight may share its name with any point, and is passed over when an end is looked up" {
+  sighted = samples.route("crest", [
+    "A|1", "P||IS 1", "B||IS 1", "P|1|1|50", "P||IS 1", "Q||IS 1", "B||1|50",
+  ])
+  surveys = link_book([
+    sighted,
+    flat_route("other", ["A", "Q", "B"]),
+    flat_route("spur", [each("P", "P @ crest"), "Q"]),
+    flat_route("twig", ["B", "A"]),
+  ])
+  expect (surveys[2].start, surveys[2].end) == (at(0, 1), at(1, 1))
+  expect surveys[3].start == :mark(20_000)
 }
 
 test "every name that's wrong is reported" {

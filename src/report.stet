@@ -30,7 +30,7 @@ pub fn Report.add(edit self, surveys: [Survey], outcomes: [Outcome], at: Size, r
     }
 
     closure = Closure { error: adjustment.closing_error, limit: adjustment.limit }
-    status.add("{closure.text()}; {describe_changes(route, adjustment.heights)}")
+    status.add("{closure.text()}; {describe_changes(route, rows)}")
   } else {
     @held += 1
     sources = failed_sources(surveys, outcomes, at).join(" or ")
@@ -70,12 +70,13 @@ fn failed_sources(surveys: [Survey], outcomes: [Outcome], at: Size) -> List<Text
   names
 }
 
-fn describe_changes(route: Route, heights: [Int]) -> Text {
+fn describe_changes(route: Route, rows: [Entry]) -> Text {
   var added = 0, shifts = List<Int>()
   for at, point in route.points {
+    new_height = rows[at].height else panic("every row of a recalculated route has a height")
     match point.old_height {
       none => added += 1
-      some(height) => if height != heights[at] { shifts.push(heights[at] - height) }
+      some(height) => if height != new_height { shifts.push(new_height - height) }
     }
   }
 

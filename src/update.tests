@@ -73,6 +73,21 @@ test "a number in the height column is replaced, even in a new route" {
   expect updated.contains("| 0.0010 |") and not updated.contains("3.455")
 }
 
+test "the report counts a sight among the heights and the low crest points" {
+  sighted = route("main", ["A|1.5", "K||IS 1.4||0.102", "P|1.5|1.5|50", "B||1.5|50"])
+  first = plan_for("A|0\nB|0.002", [copy sighted.bytes])
+  expect first.report.to_lines() == [
+    "b0:1: route main: error -2.0 mm, limit 3.7 mm; 4 heights filled in",
+    "b0:4:   K is 1.0 mm below design height",
+    "1 route, 0 out of tolerance, 0 not updated; 1 crest point below design height",
+  ]
+
+  reread = first.new_contents[0].replace("IS 1.4", "IS 1.3")
+  expect plan_for("A|0\nB|0.002", [reread]).report
+    .to_lines()[0]
+    .ends_with("; 1 height changed, by up to +100.0 mm")
+}
+
 test "each file's first mistake is reported" {
   books = [copy "oops\nagain".bytes, new_books()[1], copy "route r".bytes]
   _ = plan_for("A", books) catch Mistakes(found) {

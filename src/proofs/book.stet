@@ -18,11 +18,11 @@ spec fn is_table_of(route: Route, table: [Line]) -> Bool {
   table.size == route.points.size + 1
     and route.heading_line == table[0].place.line
     and (every line in table { layout.cells(line.bytes).size > 8 })
-    and (every at, point in route.points {
-      point.place == table[at + 1].place and is_point_in(point, table[at + 1].bytes)
-    })
-    and every at, leg in route.legs {
-      is_leg_between(leg, table[at + 1].bytes, table[at + 2].bytes)
+    and route.is_joined_by_legs()
+    and every at, point in route.points {
+      point.place == table[at + 1].place
+        and is_point_in(point, table[at + 1].bytes)
+        and has_readings_of(route.legs, point, table[at + 1].bytes)
     }
 }
 
