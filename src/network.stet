@@ -2,7 +2,7 @@
 import graph
 import ./book { Point, Route }
 import ./marks { Marks }
-import ./text_file { Mistake }
+import ./text_file { Mistake, Place }
 import ./units { Level }
 
 // One of the turning points of a route, which is given by its position in a list. The point goes
@@ -121,6 +121,7 @@ fn tie_ends(official: Marks, routes: [Route]) -> List<Survey> {
 
   var mistakes = naming_mistakes(official, routes), surveys = List<Survey>()
   index = PointIndex.new(routes)
+  sights = find_sights(routes)
   for at, route in routes {
     invariant if mistakes.is_empty() {
       surveys.size == at and every done, survey in surveys {
@@ -128,8 +129,8 @@ fn tie_ends(official: Marks, routes: [Route]) -> List<Survey> {
       }
     }
 
-    start = find_anchor(route.start(), official, routes, index, edit mistakes)
-    end = find_anchor(route.end(), official, routes, index, edit mistakes)
+    start = find_anchor(route.start(), official, routes, index, sights, edit mistakes)
+    end = find_anchor(route.end(), official, routes, index, sights, edit mistakes)
     if (start, end) is (some(from), some(to)) {
       surveys.push(Survey { route, start: from, end: to })
     }
@@ -142,7 +143,7 @@ fn tie_ends(official: Marks, routes: [Route]) -> List<Survey> {
 fn naming_mistakes(official: Marks, routes: [Route]) -> List<Mistake> {
   claim if result.is_empty() { have_own_names(routes) }
 
-  var mistakes = List<Mistake>(), first_uses = Map<Text, text_file.Place>()
+  var mistakes = List<Mistake>(), first_uses = Map<Text, Place>()
   for at, route in routes {
     invariant every done in 0..at { first_uses.has(routes[done].name) }
 
@@ -226,12 +227,29 @@ fn PointIndex.add(edit self, take key: (Text, Text?), id: PointId) {
   @points.get_or_insert(key, []).push(id)
 }
 
+// Where the first sight of each name is, under the same keys as in a PointIndex.
+type SightPlaces = Map<(Text, Text?), Place>
+
+fn find_sights(routes: [Route]) -> SightPlaces {
+  var places: SightPlaces = Map()
+  for route in routes {
+    for point in route.points {
+      if point.sight is none { continue }
+      _ = places.get_or_insert((point.name, none), point.place)
+      _ = places.get_or_insert((point.name, route.name), point.place)
+    }
+  }
+
+  places
+}
+
 // Adds to the mistakes if there's no such anchor, or more than one.
 fn find_anchor(
   end: Point,
   official: Marks,
   routes: [Route],
   index: PointIndex,
+  sights: SightPlaces,
   edit mistakes: List<Mistake>,
 ) -> Anchor? {
   proved require index.is_of(routes)
@@ -242,6 +260,8 @@ fn find_anchor(
   if index.points.get((end.name, end.source_route)) is some(found) {
     if found.size == 1 { return :surveyed(found[0]) }
     mistakes.push(ambiguous(end, routes[found[0].route], routes[found[1].route]))
+  } else if sights.get((end.name, end.source_route)) is some(sight) {
+    mistakes.push(only_a_sight(end, sight))
   } else {
     mistakes.push(unknown(end))
   }
@@ -256,6 +276,12 @@ fn unknown(end: Point) -> Mistake {
     } else {
       "{end.name} is neither in {marks.file_name} nor between the ends of any route"
     }
+  )
+}
+
+fn only_a_sight(end: Point, sight: Place) -> Mistake {
+  end.place.mistake(
+    "{end.name} is an intermediate sight, at {sight}, so no route can start or end on it"
   )
 }
 

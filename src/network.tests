@@ -46,6 +46,26 @@ test "a sight may share its name with any point, and is passed over when an end 
   expect surveys[3].start == :mark(20_000)
 }
 
+test "a route can't start or end on a sight" {
+  sighted = samples.route("crest", ["A|1", "K||IS 1", "K||IS 1", "B||IS 1", "B||1|50"])
+  refusal = "is an intermediate sight, at b:4, so no route can start or end on it"
+  end = each("K", "K @ crest")
+  expect mistakes_in([sighted, flat_route("spur", [end, "A"])]) == ["b:10: K {refusal}"]
+  expect mistakes_in([sighted, flat_route("spur", ["A", end])]) == ["b:11: K {refusal}"]
+}
+
+test "an end with an @ means just that route's points and sights" {
+  routes = samples.route("crest", ["A|1", "K||IS 1", "B||IS 1", "B||1|50"])
+    + flat_route("other", ["A", "K", "B"])
+    + flat_route("bare", ["A", "B"])
+  expect mistakes_in([routes, flat_route("spur", ["K @ crest", "B @ crest"])]) == [
+    "b:18: K is an intermediate sight, at b:4, so no route can start or end on it",
+    "b:19: B is an intermediate sight, at b:5, so no route can start or end on it",
+  ]
+  expect mistakes_in([routes, flat_route("spur", ["K @ bare", "K @ other"])])
+    == ["b:18: there's no route bare with a point K between its ends"]
+}
+
 test "every name that's wrong is reported" {
   expect mistakes_in([flat_route("r", ["X", "B", "A @ r"]), flat_route("r", ["A", "B"])]) == [
     "b:4: B is an official mark, so end the route here and start another",
