@@ -81,7 +81,7 @@ spec fn may_be_overwritten(row: [u8]) -> Bool {
   (text_in(row, 5).is_empty()
       or (is_correction(text_in(row, 5)) and not text_in(row, 6).is_empty()))
     and (text_in(row, 6).is_empty() or units.read_meters(text_in(row, 6)) is not none)
-    and notes.is_wording(layout.cell(row, 7))
+    and notes.is_wording(layout.cell(row, 7), is_sight: sight_in(row) is not none)
 }
 
 spec fn is_correction(text: Str) -> Bool {
@@ -362,7 +362,9 @@ fn parse_point(row: Row, sight: Level?, legs_before: Size, is_end: Bool) -> Poin
     text_file.check_name(row.place, route.trim())
   }
 
-  if not notes.is_generated(row.note) { fail misplaced(row.place, "note", row.note) }
+  if not notes.is_generated(row.note, is_sight: sight is not none) {
+    fail misplaced(row.place, "note", row.note)
+  }
 
   Point {
     place: row.place,

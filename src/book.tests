@@ -117,6 +117,13 @@ test "what was written in the wrong column is refused" {
   expect mistake_in_rows(["A|1", "B||1|5||||muddy"]).contains("overwritten in the note column")
 }
 
+test "a check is the program's own note only in a sight's row" {
+  note = each("check +1.7 mm", "NOT UPDATED; LOW by 1.0 mm; check 0.0 mm")
+  expect mistake_in_rows(["A|1", "K||IS 1||||2.0|{note}", "B||1|5"]) == "none"
+  expect mistake_in_rows(["A|1", "K|1|1|5|||2.0|{note}", "B||1|5"])
+    == "b:4: \"{note}\" would be overwritten in the note column; move it or remove it"
+}
+
 test "a design height below the datum isn't taken for a correction" {
   expect mistake_in_rows(["A|1", "B||1|5||-1.5"])
     == "b:4: \"-1.5\" would be overwritten in the corr mm column; move it or remove it"

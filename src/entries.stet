@@ -2,18 +2,26 @@
 import ./book { Point, Route }
 import ./cascade { Outcome }
 import ./leveling { Adjustment, Leg }
+import ./marks { Marks }
 import ./notes { Closure, Flag, Note }
 import ./units { Level, Tenths }
 
 pub data Entry { correction: Tenths?, height: Tenths?, note: Note }
 
 // What belongs in the row of the route's point at this position.
-pub spec fn is_entry_for(entry: Entry, route: Route, outcome: Outcome, at: Int) -> Bool {
+pub spec fn is_entry_for(
+  entry: Entry,
+  route: Route,
+  outcome: Outcome,
+  official: Marks,
+  at: Int,
+) -> Bool {
   0 <= at < route.points.size
     and has_numbers_of(entry, route.points[at], route.legs, outcome)
     and has_flag_of(entry.note, route.points[at], outcome)
     and has_closure_of(entry.note, outcome, is_last: at == route.points.size - 1)
     and has_crest_note(entry, route.points[at].design)
+    and has_check_of(entry, route.points[at], official)
 }
 
 // A survey that's held gets no new numbers, and any other gets those of its adjustment.
@@ -69,19 +77,30 @@ spec fn has_crest_note(entry: Entry, design: Level?) -> Bool {
   }
 }
 
-pub fn entries_for(route: Route, outcome: Outcome) -> List<Entry> {
-  claim result.size == route.points.size
-  claim every at, entry in result { is_entry_for(entry, route, outcome, at) }
-
-  List.filled_by(route.points.size, at => entry_for(route, outcome, at))
+// So does the check, which only a sight on an official mark gets.
+spec fn has_check_of(entry: Entry, point: Point, official: Marks) -> Bool {
+  if point.sight is not none
+      and official.get(point.name) is some(known)
+      and entry.height is some(height) {
+    entry.note.check == height - known
+  } else {
+    entry.note.check is none
+  }
 }
 
-pub fn entry_for(route: Route, outcome: Outcome, at: Size) -> Entry {
-  claim is_entry_for(result, route, outcome, at)
-  claim result.note.is_possible()
+pub fn entries_for(route: Route, outcome: Outcome, official: Marks) -> List<Entry> {
+  claim result.size == route.points.size
+  claim every at, entry in result { is_entry_for(entry, route, outcome, official, at) }
+
+  List.filled_by(route.points.size, at => entry_for(route, outcome, official, at))
+}
+
+pub fn entry_for(route: Route, outcome: Outcome, official: Marks, at: Size) -> Entry {
+  claim is_entry_for(result, route, outcome, official, at)
+  claim result.note.is_possible(is_sight: route.points[at].sight is not none)
 
   point = route.points[at]
-  :adjusted(adjustment) = outcome else return held_entry(point)
+  :adjusted(adjustment) = outcome else return held_entry(point, official)
   (correction, height) = new_numbers(point, route.legs, adjustment)
   closure = Closure { error: adjustment.closing_error, limit: adjustment.limit }
   Entry {
@@ -90,6 +109,7 @@ pub fn entry_for(route: Route, outcome: Outcome, at: Size) -> Entry {
     note: Note {
       flag: if adjustment.is_within_tolerance() { none } else { Flag.out_of_tolerance },
       shortfall: shortfall(point.design, height),
+      check: check(point, height, official),
       closure: if at == route.points.size - 1 { closure } else { none },
     },
   }
@@ -103,13 +123,14 @@ fn new_numbers(point: Point, legs: [Leg], adjustment: Adjustment) -> (Tenths?, T
   (if at == 0 { none } else { adjustment.corrections[at - 1] }, adjustment.heights[at])
 }
 
-fn held_entry(point: Point) -> Entry {
+fn held_entry(point: Point, official: Marks) -> Entry {
   Entry {
     correction: point.old_correction,
     height: point.old_height,
     note: Note {
       flag: if point.was_out_of_tolerance { Flag.both } else { Flag.not_updated },
       shortfall: shortfall(point.design, point.old_height),
+      check: check(point, point.old_height, official),
       closure: none,
     },
   }
@@ -118,4 +139,9 @@ fn held_entry(point: Point) -> Entry {
 fn shortfall(design: Level?, height: Tenths?) -> Tenths? {
   gap = (try design) - (try height)
   if gap > 0 { gap } else { none }
+}
+
+fn check(point: Point, height: Tenths?, official: Marks) -> Tenths? {
+  if point.sight is none { return none }
+  (try height) - (try official.get(point.name))
 }

@@ -1,5 +1,5 @@
 // What a run tells the surveyor about each route.
-import ./book { Route }
+import ./book { Point, Route }
 import ./cascade { Outcome }
 import ./entries { Entry }
 import ./network { Survey }
@@ -41,13 +41,23 @@ pub fn Report.add(edit self, surveys: [Survey], outcomes: [Outcome], at: Size, r
   @lines.push("{route.place}: route {route.name}: {status}")
   for position, point in route.points {
     note = rows[position].note
-    shortfall = note.shortfall else continue
-    caution = note.flag.map(flag => " ({flag.text})") else ""
-    @low_points += 1
-    @lines.push(
-      "{point.place}:   {point.name} is {units.millimeters(shortfall)} mm below design height{caution}"
-    )
+    if note.shortfall is some(amount) {
+      @low_points += 1
+      @lines.push(
+        point_line(point, "is {units.millimeters(amount)} mm below design height", note.flag)
+      )
+    }
+
+    if note.check is some(amount) {
+      finding = "reads {units.signed_millimeters(amount)} mm from its official height"
+      @lines.push(point_line(point, finding, note.flag))
+    }
   }
+}
+
+fn point_line(point: Point, finding: Str, flag: Flag?) -> Text {
+  caution = if flag is some(raised) { " ({raised.text})" } else { "" }
+  "{point.place}:   {point.name} {finding}{caution}"
 }
 
 pub fn Report.has_flags(self) -> Bool { @out_of_tolerance + @held > 0 }

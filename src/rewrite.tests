@@ -4,8 +4,10 @@ fn rewritten(contents: [u8]) -> List<u8> {
   var replacements = Map<Int, Text>()
   for route in book.parse("b", contents) {
     adjustment = leveling.adjust(route.legs, -5_000, 100_000, route.tolerance)
-    rows =
-      List.filled_by(route.points.size, at => entries.entry_for(route, :adjusted(adjustment), at))
+    rows = List.filled_by(
+      route.points.size,
+      at => entries.entry_for(route, :adjusted(adjustment), Map(), at),
+    )
     add_route(edit replacements, route, rows)
   }
 

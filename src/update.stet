@@ -16,6 +16,7 @@ pub data BookFile { name: Text, contents: [u8] }
 pub data Plan {
   new_contents: List<List<u8>>,  // one for each book, in the order that they were given
   report: Report,
+  official: ProofOnly<Marks>,
   surveys: ProofOnly<List<Survey>>,
   outcomes: ProofOnly<List<Outcome>>,  // one for each survey
 }
@@ -26,9 +27,8 @@ spec fn Plan.is_calculated_from(self, marks_file: [u8], books: [BookFile]) -> Bo
   (every survey in @surveys {
     any file in books { book.is_read_from(survey.route, file.name, file.contents) }
   })
-    and (any official: Marks {
-      marks.are_read_from(official, marks_file) and network.are_tied(@surveys, official)
-    })
+    and marks.are_read_from(@official, marks_file)
+    and network.are_tied(@surveys, @official)
     and network.have_own_names(network.routes_of(@surveys))
     and network.is_in_order(@surveys)
     and cascade.are_settled(@surveys, @outcomes)
@@ -39,6 +39,7 @@ spec fn shows_outcomes(
   file: BookFile,
   surveys: [Survey],
   outcomes: [Outcome],
+  official: Marks,
   new_contents: [u8],
 ) -> Bool {
   outcomes.size == surveys.size and every number in 1..layout.lines(file.contents).size + 1 {
@@ -46,7 +47,7 @@ spec fn shows_outcomes(
       any at, survey in surveys {
         survey.route.has_line(number)
           and book.is_read_from(survey.route, file.name, file.contents)
-          and is_written(survey.route, outcomes[at], new_contents)
+          and is_written(survey.route, outcomes[at], official, new_contents)
       }
     }
   }
@@ -57,7 +58,13 @@ pub fn plan(marks_file: [u8], books: [BookFile]) -> Plan {
   claim if succeeds { result.new_contents.size == books.size }
   claim if succeeds {
     every at, file in books {
-      shows_outcomes(file, result.surveys, result.outcomes, result.new_contents[at])
+      shows_outcomes(
+        file,
+        result.surveys,
+        result.outcomes,
+        result.official,
+        result.new_contents[at],
+      )
     }
   }
 
@@ -75,7 +82,7 @@ pub fn plan(marks_file: [u8], books: [BookFile]) -> Plan {
   files = parse_files(marks_file, books)
   surveys = network.link(files.official, files.routes)
   outcomes = cascade.recalculate(surveys)
-  report = report_on(surveys, outcomes)
+  report = report_on(surveys, outcomes, files.official)
   positions = positions_by_name(surveys)
 
   // The surveys hold a second copy of every route, which needn't stay while the books are written.
@@ -83,14 +90,30 @@ pub fn plan(marks_file: [u8], books: [BookFile]) -> Plan {
   _ = take surveys
 
   new_contents = List.filled_by(books.size, at => {
-    fill_book(books[at], files.routes_of(at), positions, outcomes)
+    fill_book(books[at], files.routes_of(at), positions, outcomes, files.official)
   })
 
-  prove every at, file in books { shows_outcomes(file, linked, outcomes, new_contents[at]) } by {
-    book_is_filled(file, files.routes_of(at), linked, positions, outcomes, new_contents[at])
+  prove every at, file in books {
+    shows_outcomes(file, linked, outcomes, files.official, new_contents[at])
+  } by {
+    book_is_filled(
+      file,
+      files.routes_of(at),
+      linked,
+      positions,
+      outcomes,
+      files.official,
+      new_contents[at],
+    )
   }
 
-  Plan { new_contents, report, surveys: proof_only(linked), outcomes: proof_only(outcomes) }
+  Plan {
+    new_contents,
+    report,
+    official: proof_only(files.official),
+    surveys: proof_only(linked),
+    outcomes: proof_only(outcomes),
+  }
 }
 
 fn positions_by_name(surveys: [Survey]) -> Map<Text, Size> {
@@ -103,23 +126,23 @@ fn positions_by_name(surveys: [Survey]) -> Map<Text, Size> {
   positions
 }
 
-fn report_on(surveys: [Survey], outcomes: [Outcome]) -> Report {
+fn report_on(surveys: [Survey], outcomes: [Outcome], official: Marks) -> Report {
   require outcomes.size == surveys.size
   claim result.has_flags() == any outcome in outcomes { not outcome.is_accepted() }
 
   var report = Report.new()
   for at, survey in surveys {
-    report.add(surveys, outcomes, at, entries.entries_for(survey.route, outcomes[at]))
+    report.add(surveys, outcomes, at, entries.entries_for(survey.route, outcomes[at], official))
   }
 
   report
 }
 
 // The rows of the route's points show the entries that follow from its outcome.
-spec fn is_written(route: Route, outcome: Outcome, contents: [u8]) -> Bool {
+spec fn is_written(route: Route, outcome: Outcome, official: Marks, contents: [u8]) -> Bool {
   every at, point in route.points {
     any entry: Entry {
-      entries.is_entry_for(entry, route, outcome, at)
+      entries.is_entry_for(entry, route, outcome, official, at)
         and rewrite.shows(layout.line_at(contents, point.place.line), 5, entry)
     }
   }
@@ -131,10 +154,11 @@ fn fill_book(
   routes: [Route],
   positions: Map<Text, Size>,
   outcomes: [Outcome],
+  official: Marks,
 ) -> List<u8> {
   proved require book.are_read_from(routes, file.name, file.contents)
   claim layout.has_same_field_data(file.contents, result)
-  claim every route in routes { is_filled(route, positions, outcomes, result) }
+  claim every route in routes { is_filled(route, positions, outcomes, official, result) }
 
   var replacements: rewrite.Replacements = Map()
   for count, route in routes {
@@ -142,11 +166,11 @@ fn fill_book(
     invariant every done in 0..count {
       positions.get(routes[done].name) is some(at)
         and at < outcomes.size
-        and is_laid_out(routes[done], outcomes[at], replacements)
+        and is_laid_out(routes[done], outcomes[at], official, replacements)
     }
 
     at = positions.get(route.name) else panic("every route is in a survey")
-    rewrite.add_route(edit replacements, route, entries.entries_for(route, outcomes[at]))
+    rewrite.add_route(edit replacements, route, entries.entries_for(route, outcomes[at], official))
   }
 
   rewrite.apply(file.contents, replacements)

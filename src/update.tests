@@ -88,6 +88,23 @@ test "the report counts a sight among the heights and the low crest points" {
     .ends_with("; 1 height changed, by up to +100.0 mm")
 }
 
+test "a check is reported in row order, flags nothing, and lasts while its name is a mark's" {
+  sighted =
+    route("main", ["A|1.5", "C||IS 1.4", "D||IS 1.5||0.001", "K||IS 1.5||0.002", "B||1.5|50"])
+  first = plan_for("A|0\nB|0\nC|5\nD|-0.0017", [copy sighted.bytes])
+  expect first.report.to_lines()[1..] == [
+    "b0:4:   C reads -4900.0 mm from its official height",
+    "b0:5:   D is 1.0 mm below design height",
+    "b0:5:   D reads +1.7 mm from its official height",
+    "b0:6:   K is 2.0 mm below design height",
+    "1 route, 0 out of tolerance, 0 not updated; 2 crest points below design height",
+  ]
+  expect not first.report.has_flags()
+
+  later = plan_for("A|0\nB|0\nD|0.0004", first.new_contents).new_contents[0].utf8_lossy()
+  expect later.contains("| LOW by 1.0 mm; check -0.4 mm |") and later.count("check") == 1
+}
+
 test "each file's first mistake is reported" {
   books = [copy "oops\nagain".bytes, new_books()[1], copy "route r".bytes]
   _ = plan_for("A", books) catch Mistakes(found) {

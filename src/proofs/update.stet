@@ -1,10 +1,15 @@
 // How the claims of each step add up to those of `plan`.
 part of update
 
-spec fn is_laid_out(route: Route, outcome: Outcome, replacements: rewrite.Replacements) -> Bool {
+spec fn is_laid_out(
+  route: Route,
+  outcome: Outcome,
+  official: Marks,
+  replacements: rewrite.Replacements,
+) -> Bool {
   every at, point in route.points {
     replacements.get(point.place.line) is some(text) and any entry: Entry {
-      entries.is_entry_for(entry, route, outcome, at) and rewrite.shows(text, 0, entry)
+      entries.is_entry_for(entry, route, outcome, official, at) and rewrite.shows(text, 0, entry)
     }
   }
 }
@@ -25,11 +30,12 @@ spec fn is_filled(
   route: Route,
   positions: Map<Text, Size>,
   outcomes: [Outcome],
+  official: Marks,
   contents: [u8],
 ) -> Bool {
   positions.get(route.name) is some(at)
     and at < outcomes.size
-    and is_written(route, outcomes[at], contents)
+    and is_written(route, outcomes[at], official, contents)
 }
 
 proof fn book_is_filled(
@@ -38,6 +44,7 @@ proof fn book_is_filled(
   surveys: [Survey],
   positions: Map<Text, Size>,
   outcomes: [Outcome],
+  official: Marks,
   filled: [u8],
 ) {
   require book.are_read_from(routes, file.name, file.contents), outcomes.size == surveys.size
@@ -46,6 +53,6 @@ proof fn book_is_filled(
   }
 
   require every at, survey in surveys { positions.get(survey.route.name) == at }
-  require every route in routes { is_filled(route, positions, outcomes, filled) }
-  claim shows_outcomes(file, surveys, outcomes, filled)
+  require every route in routes { is_filled(route, positions, outcomes, official, filled) }
+  claim shows_outcomes(file, surveys, outcomes, official, filled)
 }
