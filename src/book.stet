@@ -26,7 +26,7 @@ pub data Route {
   heading_line: Int,
   points: List<Point>,  // one for each row
   legs: Legs,           // from each point that isn't a sight to the next such point
-} where points.size > legs.size
+} where points.size > legs.size and points[points.size - 1].sight is none
 
 pub fn Route.start(self) -> read Point { @points[0] }
 
@@ -111,8 +111,7 @@ spec fn count_legs(points: [Point]) -> Bool {
 
 // The legs run from the first point to the last, through every point that isn't a sight.
 pub spec fn Route.is_joined_by_legs(self) -> Bool {
-  last = @points[@points.size - 1]
-  count_legs(@points) and last.sight is none and last.legs_before == @legs.size
+  count_legs(@points) and @points[@points.size - 1].legs_before == @legs.size
 }
 
 // The line is "route NAME" or "route NAME tolerance MM". Without a tolerance, that's 12 mm.
@@ -249,6 +248,23 @@ fn parse_route(title: Line, table: [Line]) -> Route {
   var points = List<Point>(), legs = List<Leg>(), leg_start = 0
   for at, row in rows {
     invariant points.size == at and legs.size <= max(at - 1, 0)
+    invariant count_legs(points)
+    invariant if at == 0 {
+      leg_start == 0
+    } else {
+      0 <= leg_start < at
+        and points[at - 1].legs_before == legs.size
+        and (every done, point in points {
+          point.legs_before <= legs.size
+            and (point.sight is none and point.legs_before == legs.size) == (done == leg_start)
+        })
+    }
+
+    invariant every done, point in points {
+      point.place == table[done + 1].place and is_point_in(point, table[done + 1].bytes)
+    }
+
+    invariant every done, point in points { has_readings_of(legs, point, table[done + 1].bytes) }
 
     is_first = at == 0
     is_last = at == rows.size - 1
@@ -330,6 +346,12 @@ fn parse_leg(from: Row, to: Row) -> Leg {
 
 // Returns the row's reading if it's an intermediate sight.
 fn parse_sight(row: Row, is_end: Bool) -> Level? {
+  claim if succeeds {
+    every line: Line {
+      if row.is_split_from(line) { result == sight_in(line.bytes) }
+    }
+  }
+
   reading = try row.fore.strip_prefix(sight_prefix)
   if is_end {
     fail row.place.mistake("a route can't start or end with an intermediate sight")
