@@ -53,7 +53,7 @@ pub fn recalculate(surveys: [Survey]) -> List<Outcome> {
   outcomes
 }
 
-fn outcome_of(survey: Survey, earlier: [Outcome]) -> Outcome {
+pub fn outcome_of(survey: Survey, earlier: [Outcome]) -> Outcome {
   claim is_settled(survey, result, earlier)
 
   start = known_height(survey.start, earlier) else return :held
