@@ -20,11 +20,13 @@ command. It updates the books in place. With `--dry-run` (`-n`), it only prints 
 
 It prints:
 
-    north.book:2: route crest: error +5.0 mm, limit 6.0 mm; 3 heights changed, by up to -4.0 mm
-    north.book:6:   CR-2 is 35.0 mm below design height
-    ramp.book:2: route ramp: error -1.0 mm, limit 4.4 mm; 4 heights changed, by up to -3.2 mm
+    north.book:2: route crest: error +5.0 mm, limit 6.0 mm; 5 heights changed, by up to -4.0 mm
+    north.book:6:   K-1 is 5.0 mm below design height
+    north.book:8:   CR-2 is 35.0 mm below design height
+    ramp.book:2: route ramp: error -1.0 mm, limit 4.4 mm; 5 heights changed, by up to -3.2 mm
     ramp.book:5:   R-1 is 0.7 mm below design height
-    2 routes, 0 out of tolerance, 0 not updated; 2 crest points below design height
+    ramp.book:8:   BM-101 reads -2.0 mm from its official height
+    2 routes, 0 out of tolerance, 0 not updated; 3 crest points below design height
     updated north.book
     updated ramp.book
 
@@ -46,11 +48,13 @@ its height in meters and, if you like, a remark:
 A book has any number of routes, each with a title, this heading, and a row for each point:
 
     route crest tolerance 12
-    point  | back  | fore   | distance | design | corr mm | height | note                        | remark
-    BM-101 | 1.523 |        |          |        |         | 2.3450 |                             |
-    CR-1   | 0.812 | 0.411  | 50       | 3.455  |    -0.2 | 3.4568 |                             | by the stile
-    CR-2   | 0.500 | 0.900  | 150      | 3.400  |    -0.6 | 3.3682 | LOW by 31.8 mm              | sheep track
-    BM-102 |       | 1.2228 | 50       |        |    -0.2 | 2.6452 | error +1.0 mm, limit 6.0 mm |
+    point  | back  | fore     | distance | design | corr mm | height | note                        | remark
+    BM-101 | 1.523 |          |          |        |         | 2.3450 |                             |
+    CR-1   | 0.812 | 0.411    | 50       | 3.455  |    -0.2 | 3.4568 |                             | by the stile
+    K-1    |       | IS 0.845 |          | 3.425  |         | 3.4232 | LOW by 1.8 mm               | rut
+    K-2    |       | IS 0.830 |          | 3.425  |         | 3.4382 |                             |
+    CR-2   | 0.500 | 0.900    | 150      | 3.400  |    -0.6 | 3.3682 | LOW by 31.8 mm              | sheep track
+    BM-102 |       | 1.2228   | 50       |        |    -0.2 | 2.6452 | error +1.0 mm, limit 6.0 mm |
 
 - The route's name is one word, which no other route in the folder has. `tolerance 12` allows a
   closing error of 12 mm × √(length in km). That's also the default.
@@ -59,12 +63,29 @@ A book has any number of routes, each with a title, this heading, and a row for 
 - The program fills `corr mm`, `height` and `note`, so leave those empty in a new route. The
   correction is that of the stretch from the point before. The closing error is the measured height
   of the last point less its known height.
-- The first and last points are official marks, or points between the ends of another route. They
-  may be the same point. If several routes measured it, name one, as in `CR-2 @ crest`.
+- The first and last points are official marks, or turning points between the ends of another route.
+  They may be the same point. If several routes measured it, name one, as in `CR-2 @ crest`.
+
+K-1 and K-2 are *intermediate sights*, read from the setup between CR-1 and CR-2:
+
+- A sight has `IS`, one or more spaces and its reading in the `fore` cell. It has no back reading, no
+  distance and no `@`, and isn't a route's first or last row. Any number may stand between two
+  points. The second point's distance and correction are still from the first, so CR-2's are from
+  CR-1.
+- Its height is that of the point before the sights, plus that point's back reading, less its own
+  reading, plus the whole correction of the stretch. Its own `corr mm` cell is left empty, so that
+  the column still cancels the closing error. Otherwise it's updated, noted and reported as any row
+  is, and it has no effect on the others.
+- No survey may start or end on a sight, since no closing error checks its reading. So a sight may
+  share its name with any point.
+- A sight may be on an official mark, as a check, though a turning point may not. It gets its
+  measured height, a `check` note and a line in the report, as in example/ramp.book. The official
+  height still holds everywhere else, and a check never flags a route or changes the exit code.
 
 | Note | Meaning |
 |-|-|
 | `LOW by 31.8 mm` | The height in this row is that far below the design height. |
+| `check +1.2 mm` | This sight is on an official mark. That's the height in its row less today's official height. |
 | `OUT OF TOLERANCE` | The route's closing error is too large. Don't rely on these heights. No other survey gets them. |
 | `NOT UPDATED` | The route depends on one that's outside tolerance, directly or through others. Its numbers are the old ones. |
 | `OUT OF TOLERANCE and NOT UPDATED` | The same, and the route was outside tolerance itself when it got those numbers. Don't rely on them. |
@@ -90,12 +111,13 @@ remark.
 
 **Proved:**
 - *One list of marks.* No height is worked out if the folder's listing has a `marks.txt` in a
-  subfolder that isn't hidden.
+  subfolder that isn't hidden, or one in other capitals beside FOLDER's own.
 - *Reading.* Every row of a book is in a route, and the marks are just those in `marks.txt`.
   Each name and number comes from its own column, and the tolerance from the route's title. A number
   in range that's written with all its decimals, such as `1.5230`, is read at its value.
 - *Linking.* Every route is calculated once, after those that it depends on. Each end is tied to the
-  official mark that its row names, or else to the one point in all the books that it names.
+  official mark that its row names, or else to the one turning point in all the books that it names,
+  and never to a sight.
 - *Following.* A survey is recalculated just when both its ends are official marks, or points of
   recalculated routes within tolerance, and it then uses their new heights. Any other keeps its
   numbers.
@@ -103,6 +125,12 @@ remark.
   heights follow from the readings and the corrections, from the one known height to the other. Up
   to any point, the corrections add up to within 0.05 mm of that point's exact share by distance. No
   correction makes the error worse, and a route that closes gets none.
+- *Sights.* In a recalculated route, a sight has the height that's described above, and no
+  correction. That differs from the height at the end of its stretch by exactly the difference of
+  their readings. A route's stretches come from its other rows alone. Its outcome depends only on
+  those, its tolerance and its two known heights, and no row's three cells depend on a sight in
+  another row. A row has a check, with the right amount, just when it's a sight on an official mark
+  and has a height.
 - *Flagging.* A route is within tolerance just when its error is no more than the formula allows. A
   row is flagged just when its route is outside tolerance or not updated, and old numbers keep their
   `OUT OF TOLERANCE`. A row has a crest note, with the right amount, just when it has a height below
@@ -129,7 +157,10 @@ that the check permits just that, and that no save skips it.
   hold if it refused them.
 - That a number in any other spelling, such as `1.523` or `+.5`, is read at its value. The claims
   use the program's own readers of numbers.
-- The other mistakes that are refused, such as a wrong heading or a route through an official mark.
+- The other mistakes that are refused, such as a wrong heading, a turning point on an official mark
+  or a sight with a distance.
+- That two whole runs which differ only in some sights agree on every other row. The proofs above
+  cover the steps one at a time.
 - Which way a tie is rounded, the heading's three cells, and how the columns line up.
 - The report, the messages, and which of the exit codes 1, 2 and 3 is given.
 

@@ -516,11 +516,13 @@ test "the example is up to date, and its revision goes as README.md says" with s
     official = read_file("dike/marks.txt") else panic("the example has marks")
     write_file("dike/marks.txt", official.replace("2.6452", "2.6412"))
     expected = """
-      north.book:2: route crest: error +5.0 mm, limit 6.0 mm; 3 heights changed, by up to -4.0 mm
-      north.book:6:   CR-2 is 35.0 mm below design height
-      ramp.book:2: route ramp: error -1.0 mm, limit 4.4 mm; 4 heights changed, by up to -3.2 mm
+      north.book:2: route crest: error +5.0 mm, limit 6.0 mm; 5 heights changed, by up to -4.0 mm
+      north.book:6:   K-1 is 5.0 mm below design height
+      north.book:8:   CR-2 is 35.0 mm below design height
+      ramp.book:2: route ramp: error -1.0 mm, limit 4.4 mm; 5 heights changed, by up to -3.2 mm
       ramp.book:5:   R-1 is 0.7 mm below design height
-      2 routes, 0 out of tolerance, 0 not updated; 2 crest points below design height
+      ramp.book:8:   BM-101 reads -2.0 mm from its official height
+      2 routes, 0 out of tolerance, 0 not updated; 3 crest points below design height
       updated north.book
       updated ramp.book
 
