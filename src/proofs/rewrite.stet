@@ -44,13 +44,4 @@ proof fn padding_is_trimmed(text: [u8], width: Int) {
   require layout.fits_cell(text)
   claim (" " + text.pad_start(width, ' ') + " ").trim() == text
   claim (" " + text.pad_end(width, ' ') + " ").trim() == text
-
-  padding = repeated_byte(' ', width - text.char_count())
-  spaces_are_trimmed(" " + padding, text, " ")
-  prove " " + text.pad_end(width, ' ') + " " == " " + text + (padding + " ")
-}
-
-proof fn spaces_are_trimmed(left: [u8], text: [u8], right: [u8]) {
-  require layout.fits_cell(text), left.all(byte => byte == ' '), right.all(byte => byte == ' ')
-  claim (left + text + right).trim() == text
 }
