@@ -3,9 +3,9 @@
 ## Open questions
 Each is followed by what the program does until the owner says otherwise.
 
-- **May a run erase a `check` note from a row that's no longer a sight?** It can't tell one that it
-  wrote from one that was typed, and a book without sights is to get just what it got before. So the
-  note is refused, with its line, and has to be removed by hand.
+- **Should `--list` give the points of a route that's OUT OF TOLERANCE or NOT UPDATED?** The ticket
+  doesn't leave them out, but the next section's surveys would get heights from them, with no flag,
+  against rule 4. So they're left out, a line on standard error says so, and the exit code is 1.
 
 ## Rules that must always hold
 1. My raw readings and remarks never change.
@@ -25,6 +25,9 @@ Each is followed by what the program does until the owner says otherwise.
 10. In a recalculated route, a sight's height differs from that of the point that ends its stretch by
     exactly the difference of their readings.
 11. A book without sights gets just what it got before there were sights.
+12. What `--list` prints can serve as another folder's `marks.txt`, just as it's printed.
+13. A listed height is the one that a run would enter in that point's row.
+14. `--list` changes no file, and a run without it is as it was before there was a list.
 
 ## Other rules
 - A route outside tolerance gets new heights itself, so that its crest points are still compared
@@ -54,8 +57,8 @@ Each is followed by what the program does until the owner says otherwise.
 - A book that needs no change isn't rewritten, and `marks.txt` never is.
 - Text in the correction or note column that the program wouldn't have written is refused, and not
   overwritten. That includes a correction with no height beside it, and a check in a row that isn't
-  a sight. So is anything but a number in the height column. A number there is always replaced, even
-  a design height that has slipped.
+  a sight, even if it once was. So is anything but a number in the height column. A number there is
+  always replaced, even a design height that has slipped.
 - A book is replaced by a new file, so a hard link to it keeps the old heights.
 - The program's three columns are padded to line up, in the heading too. No other spacing changes.
 - A name is matched exactly, including its case. It's UTF-8, without `|`, `@` or control characters,
@@ -76,3 +79,9 @@ Each is followed by what the program does until the owner says otherwise.
 - The report lists a route after those that it depends on. Its last line counts a route with both
   flags as not updated, and counts a low crest point once for each row that gives its design height.
 - A second run on the same folder waits for the first.
+- `--list` leaves out a shared name even if the points that share it are in one route, or if all but
+  one of them are in flagged routes.
+- `--list` leaves out a point whose height is more than 100 km from 0, since `marks.txt` would refuse
+  it (rule 12). That doesn't change the exit code.
+- If the first name in the list starts with a byte-order mark, another is printed before it, since
+  the first in a file isn't read as part of a name (rule 12).
