@@ -5,6 +5,7 @@ import ./book { Route }
 import ./cascade { Outcome }
 import ./entries { Entry }
 import ./layout
+import ./listing { Listing }
 import ./marks { Marks }
 import ./network { Mistakes, Survey }
 import ./report { Report }
@@ -114,6 +115,13 @@ pub fn plan(marks_file: [u8], books: [BookFile]) -> Plan {
     surveys: proof_only(linked),
     outcomes: proof_only(outcomes),
   }
+}
+
+// Works out the same heights as `plan`, and fails with the same mistakes, but fills in no book.
+pub fn list_heights(marks_file: [u8], books: [BookFile]) -> Listing {
+  files = parse_files(marks_file, books)
+  surveys = network.link(files.official, files.routes)
+  Listing.new(surveys, cascade.recalculate(surveys))
 }
 
 fn positions_by_name(surveys: [Survey]) -> Map<Text, Size> {
