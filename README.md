@@ -4,11 +4,12 @@
 spreads each route's closing error in proportion to distance, follows the new heights into the
 surveys that depend on them, and notes the crest points that are below design height.
 
-    levelbook [--dry-run] FOLDER
+    levelbook [--dry-run] [--list] FOLDER
 
 FOLDER holds the official heights, in `marks.txt`, and the field books, which are the files named
 `*.book` in it or below it. When a mark is revised, change its height in `marks.txt` and run the
-command. It updates the books in place. With `--dry-run` (`-n`), it only prints the report.
+command. It updates the books in place. With `--dry-run` (`-n`), it only prints the report. With
+`--list`, it only prints [a list of heights](#a-list-of-heights-for-the-next-section).
 
 ## Try it
 
@@ -101,6 +102,31 @@ visible in FOLDER. To have such a link passed over, start its name with a dot.
 
 FOLDER's `marks.txt` is the one link that's followed, if it leads by relative paths to a visible file
 in FOLDER. If it can't be followed, the run stops: put a copy of the file in its place.
+
+## A list of heights for the next section
+
+In place of the report, `levelbook --list FOLDER` prints the heights of the turning points between
+the routes' ends. It can serve as another folder's `marks.txt`, just as it's printed. For example/,
+that's:
+
+    CR-1 | 3.4568 | north.book:5
+    CR-2 | 3.3682 | north.book:8
+    R-1 | 3.4025 | ramp.book:5
+    TP | 2.7507 | ramp.book:7
+
+- The heights are those that a run would enter from today's `marks.txt`, even if the books haven't
+  been updated yet. The lines go by their books' names, compared byte by byte, and then by line.
+- A route's first and last rows aren't listed, and nor are intermediate sights. With no point to
+  list, the list is empty.
+- A name that several turning points in the folder share is left out, since two marks can't share a
+  name. A sight of the same name doesn't count.
+- A route that's `OUT OF TOLERANCE` or `NOT UPDATED` gives no heights, so its points are left out
+  too. A line on standard error says so, and the exit code is 1.
+- It changes no file, with or without `--dry-run`. Mistakes are refused as in a dry run, and the exit
+  codes are the same.
+
+A shell's `> next/marks.txt` empties that file even if the run is refused, and drops any other marks
+that it had. To keep those, print the list to another file first.
 
 ## What's proved, checked and tested
 

@@ -1,4 +1,4 @@
-// levelbook [--dry-run] FOLDER
+// levelbook [--dry-run] [--list] FOLDER
 import cli
 import file_changes
 import io
@@ -34,6 +34,7 @@ claim never uses folder.File.save except [update_books]
 data Options {
   folder: cli.File,
   dry_run: Bool,  // print the report, but change no book
+  list: Bool,     // print the turning points' heights in the form of marks.txt, and change no book
 }
 
 Options is cli.Cli { folder as "FOLDER", dry_run as "-n --dry-run" }
@@ -63,6 +64,15 @@ spec fn is_marks_beside_own(entry: io.WalkEntry, entries: [io.WalkEntry]) -> Boo
     and entry.name != "marks.txt"
     and entry.stat.kind is not :folder
     and any own in entries { own.name == "marks.txt" }
+}
+
+// Returns the marks and the books. The caller holds the folder's lock.
+fn read_folder(path: Path) -> (folder.File, List<folder.File>) {
+  listed = folder.list(path)
+  marks = folder.read_marks(path)
+  books = folder.read_books(listed)
+  if books.is_empty() { fail NoBooks {} }
+  (marks, books)
 }
 
 fn update_books(path: Path, is_dry_run: Bool) -> Summary {
@@ -106,11 +116,7 @@ fn update_books(path: Path, is_dry_run: Bool) -> Summary {
   }
 
   _lock = folder.lock(path)
-  listed = folder.list(path)
-  marks = folder.read_marks(path)
-  books = folder.read_books(listed)
-  if books.is_empty() { fail NoBooks {} }
-
+  (marks, books) = read_folder(path)
   plan = update.plan(
     marks.contents(),
     books.map(book => BookFile { name: book.name, contents: book.contents() }),
@@ -138,6 +144,16 @@ fn update_books(path: Path, is_dry_run: Bool) -> Summary {
   Summary { lines, has_flags: plan.report.has_flags() }
 }
 
+fn list_heights(path: Path) -> Summary {
+  _lock = folder.lock(path)
+  (marks, books) = read_folder(path)
+  listing = update.list_heights(
+    marks.contents(),
+    books.map(book => BookFile { name: book.name, contents: book.contents() }),
+  )
+  Summary { lines: listing.to_lines(), has_flags: listing.has_flags }
+}
+
 fn complain(message: Str) {
   io.print_error("levelbook: {printf.replace_control_chars(message)}")
 }
@@ -149,16 +165,27 @@ fn stop(exit_code: u8, message: Str) -> u8 {
 
 fn main() -> u8 {
   claim cli.read<Options> called
-  claim before update_books(path, is_dry_run) {
+  claim before update_books(from, is_dry_run) {
     last cli.read<Options>(_, _, _, _, _) returned given
-      and path == given.folder.path()
+      and from == given.folder.path()
       and is_dry_run == given.dry_run
+      and not given.list
+  }
+
+  claim before list_heights(from) {
+    last cli.read<Options>(_, _, _, _, _) returned given
+      and from == given.folder.path()
+      and given.list
   }
 
   // After a valid command line, 0 means that the run finished, and flagged no route.
   claim if result == 0 {
-    after cli.read<Options>(_, _, _, _, _) returned _ {
-      last update_books returned summary and not summary.has_flags
+    after cli.read<Options>(_, _, _, _, _) returned given {
+      if given.list {
+        last list_heights returned listed and not listed.has_flags
+      } else {
+        last update_books returned summary and not summary.has_flags
+      }
     }
   }
 
@@ -166,7 +193,10 @@ fn main() -> u8 {
   claim if result == 2 { folder.File.save never called }
 
   options = cli.read<Options>("levelbook") catch e { return cli.report(e) }
-  summary = update_books(options.folder.path(), options.dry_run) catch failure {
+  path = options.folder.path()
+  summary = {
+    if options.list { list_heights(path) } else { update_books(path, options.dry_run) }
+  } catch failure {
     match failure {
       io.Error(cause) => return stop(exit_refused, "{cause.unquoted()}")
       NoBooks(_) => return stop(exit_refused, "the folder has no field books (*.book)")
@@ -208,6 +238,10 @@ fn main() -> u8 {
     for line in summary.lines { add("{printf.replace_control_chars(line)}\n") }
   }) catch e {
     return stop(exit_unfinished, "the report is incomplete: {e}")
+  }
+
+  if options.list and summary.has_flags {
+    complain("routes that are OUT OF TOLERANCE or NOT UPDATED aren't listed; --dry-run names them")
   }
 
   if summary.has_flags { exit_flagged } else { 0 }

@@ -328,7 +328,7 @@ test "one book's update is all or nothing, even if the power fails twice" with s
 }
 
 test "two runs at once act as if one came after the other" with scenarios {
-  with_dike(() => check_concurrent(each("dike", "-n dike"), each("dike", "-n dike")))
+  with_dike(() => check_concurrent(each("dike", "-n dike"), each("dike", "-n dike", "--list dike")))
 }
 
 // What becomes of a remark that an editor saves during a run.
@@ -506,12 +506,148 @@ test "a row that's half a sight and half a turning point stops the run" with sce
   })
 }
 
+const listed_crest = route("crest", [
+  "A|1.500",
+  "K1||IS 0.110||3.400",
+  "CR-1|1.200|0.100|100",
+  "CR-2|1.000|1.250|50|3.400",
+  "B||1.848|100",
+])
+
+const listed_ramp = route("ramp", ["CR-2|0.400", "R 1|0.900|1.900|40", "A||0.7494|60"])
+
+fn with_section(books: [(Text, Text)], scene: fn()) {
+  scenarios.run(main, autostart: false, () => {
+    write_file("dike/marks.txt", "A | 2.0000\nB | 2.5000\n")
+    for (name, contents) in books { write_file("dike/{name}", contents) }
+    scene()
+  })
+}
+
+test "the list follows today's marks, changes no book, and serves the next section" with scenarios {
+  with_section([("crest.book", listed_crest), ("access.book", listed_ramp)], () => {
+    command = each("--list dike", "--list --dry-run dike")
+    first = """
+      R 1 | 1.8490 | access.book:4
+      CR-1 | 3.3992 | crest.book:5
+      CR-2 | 3.3488 | crest.book:6
+
+      """
+    expect run_command(command) == CommandResult { stdout: first }
+    expect read_file("dike/crest.book") == listed_crest
+    expect read_file("dike/access.book") == listed_ramp
+
+    filled = """
+      crest.book:1: route crest: error +2.0 mm, limit 6.0 mm; 5 heights filled in
+      crest.book:4:   K1 is 10.8 mm below design height
+      crest.book:6:   CR-2 is 51.2 mm below design height
+      access.book:1: route ramp: error -0.6 mm, limit 3.7 mm; 3 heights filled in
+      2 routes, 0 out of tolerance, 0 not updated; 2 crest points below design height
+      updated access.book
+      updated crest.book
+
+      """
+    expect run_command("dike") == CommandResult { stdout: filled }
+
+    write_file("dike/marks.txt", "A | 2.0000\nB | 2.4970\n")
+    revised = """
+      R 1 | 1.8480 | access.book:4
+      CR-1 | 3.3980 | crest.book:5
+      CR-2 | 3.3470 | crest.book:6
+
+      """
+    expect run_command(command) == CommandResult { stdout: revised }
+    expect read_file("dike/crest.book")?.contains("| 3.3992 |") == true
+
+    write_file("next/marks.txt", revised)
+    write_file("next/east.book", route("east", ["CR-1|1.000", "CR-2||1.050|50"]))
+    next = """
+      east.book:1: route east: error +1.0 mm, limit 2.6 mm; 2 heights filled in
+      1 route, 0 out of tolerance, 0 not updated; 0 crest points below design height
+      would update east.book
+
+      """
+    expect run_command("-n next") == CommandResult { stdout: next }
+  })
+}
+
+test "the list goes by book and line, and leaves out a name that's shared" with scenarios {
+  out = route("out", [
+    "A|1.500", "TP|1.200|0.100|100", "CR-9||IS 1.300", "CR-9|1.000|1.250|50", "B||1.850|100",
+  ])
+  back = route("back", ["B|1.000", "TP|1.000|1.200|80", "CR-10|1.000|1.200|80", "A||1.100|80"])
+  ditch =
+    route("ditch", ["TP @ out|0.100", "D-1|0.500|3.750|30", "D-2|2.900|0.250|30", "A||0.900|30"])
+  with_section([("crest.book", "{out}\n{back}"), ("Polder/ditch.book", ditch)], () => {
+    expected = """
+      D-1 | -0.2500 | Polder/ditch.book:4
+      D-2 | 0.0000 | Polder/ditch.book:5
+      CR-9 | 3.3500 | crest.book:6
+      CR-10 | 2.1000 | crest.book:13
+
+      """
+    expect run_command("--list --dry-run dike") == CommandResult { stdout: expected }
+  })
+}
+
+test "with no point to list, nothing is printed" with scenarios {
+  tie = route("tie", ["A|1.500", "K1||IS 0.110||3.400", "B||1.001|100"])
+  with_section([("tie.book", tie)], () => { expect run_command("--list dike") == CommandResult {} })
+}
+
+test "a list is refused just as a dry run is" with scenarios {
+  with_section([("crest.book", listed_crest)], () => {
+    (name, contents, complaint): (Text, Text, Text) = each(
+      ("access.book", listed_ramp.replace("CR-2", "CR-7"), "CR-7"),
+      ("access.book", listed_ramp.replace("|40", "|4,0"), "access.book:4"),
+      ("crest.book", "", "no field books"),
+      ("marks.txt", "A", "marks.txt:1"),
+      ("east/marks.txt", old_marks, "east/marks.txt"),
+    )
+    write_file("dike/{name}", contents)
+    if contents.is_empty() { scenarios.remove_file("dike/{name}") }
+    refusal = run_command("--list dike")
+    expect refusal.exit_code == 2 and refusal.stdout == "" and refusal.stderr.contains(complaint)
+    expect refusal == run_command("--dry-run dike")
+  })
+}
+
+test "a list says that it leaves out flagged routes, and the exit code is 1" with scenarios {
+  with_dike(() => {
+    write_file("dike/marks.txt", "A | 0\nB | 0.2\n")
+    write_file("dike/loop.book", flat_route("loop", ["B", "R", "B"]))
+    expect run_command("--list dike") == CommandResult {
+      exit_code: 1,
+      stdout: "R | 0.2000 | loop.book:4\n",
+      stderr: "levelbook: routes that are OUT OF TOLERANCE or NOT UPDATED aren't listed; "
+        + "--dry-run names them\n",
+    }
+
+    expect is_untouched()
+  })
+}
+
+test "a book's name can't break a line of the list" with scenarios {
+  with_section([("a|\nX | 9\r.book", flat_route("loop", ["A", "P", "A"]))], () => {
+    expect run_command("--list dike")
+      == CommandResult { stdout: "P | 2.0000 | a|\u{fffd}X | 9\u{fffd}.book:4\n" }
+  })
+}
+
 const example: [(Str, [u8])] = embed "../example/"
 
 test "the example is up to date, and its revision goes as README.md says" with scenarios {
   scenarios.run(main, autostart: false, () => {
     for (name, contents) in example { write_file("dike/{name}", contents) }
     expect run_command("dike").stdout.ends_with("\nno book needed a change\n")
+    listed = """
+      CR-1 | 3.4568 | north.book:5
+      CR-2 | 3.3682 | north.book:8
+      R-1 | 3.4025 | ramp.book:5
+      TP | 2.7507 | ramp.book:7
+
+      """
+    expect run_command("--list dike") == CommandResult { stdout: listed }
 
     official = read_file("dike/marks.txt") else panic("the example has marks")
     write_file("dike/marks.txt", official.replace("2.6452", "2.6412"))

@@ -151,3 +151,4 @@ expect_exit 2 "$PROGRAM" dike/loop.book
 
 expect_exit 0 "$PROGRAM" --help
 expect_text out usage
+expect_text out --list
