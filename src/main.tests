@@ -634,6 +634,44 @@ test "a book's name can't break a line of the list" with scenarios {
   })
 }
 
+// Few enough that names are often shared, and each is awkward at the start of a line or a cell.
+const name_pieces: List<Text> = ["P", "é", " ", "\u{a0}", "\u{feff}", "\u{fffd}", "#", "-1"]
+
+type Pieces = List<u8> where 1 <= it.size <= 3
+type Names = List<Pieces> where it.size <= 6
+
+fn point_name(pieces: Pieces) -> Text {
+  name = pieces.map(piece => name_pieces[Int(piece) % name_pieces.size]).join("").trim()
+  if name.is_empty() or name.starts_with("#") { "P{name}" } else { name }
+}
+
+test "whatever its points are called, the list is the next folder's marks" (drawn: Names)
+    with scenarios {
+  names = drawn.map(pieces => point_name(pieces))
+  with_section([("loop.book", flat_route("loop", ["B"] + names + ["B"]))], () => {
+    listed = run_command("--list dike")
+    expect listed.exit_code == 0
+
+    own = names.filter(name => names.count(other => other == name) == 1)
+    expect listed.stdout.count("\n") == own.size
+    write_file("next/marks.txt", listed.stdout)
+    routes = List.filled_by(own.size, at => flat_route("r{at}", [own[at], own[at]]))
+    write_file("next/next.book", routes.join(""))
+    expect run_command("next").exit_code == 0
+    expect read_file("next/next.book")?.count("| 2.5000 |") == 2 * own.size
+  })
+}
+
+test "whatever fails, a list changes no book, and is whole if the exit code is 0" with scenarios {
+  with_dike(() => {
+    outcome = simulate(() => run_command("--list dike"))
+    expect is_untouched()
+    if outcome.exit_code == 0 {
+      expect outcome.stdout == "Q | 0.0005 | 2026/spur.book:4\nP | 0.0010 | main.book:4\n"
+    }
+  })
+}
+
 const example: [(Str, [u8])] = embed "../example/"
 
 test "the example is up to date, and its revision goes as README.md says" with scenarios {

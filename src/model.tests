@@ -235,6 +235,21 @@ fn summary(tables: [List<Row>]) -> Text {
   "{routes}, {flagged} out of tolerance, {held} not updated; {low} below design height"
 }
 
+// What --list prints. The generated turning points all have names of their own.
+fn list_lines(sketches: [Sketch], tables: [List<Row>]) -> List<Text> {
+  var lines = List<Text>()
+  for number, rows in tables {
+    if rows[0].note.starts_with("OUT") or rows[0].note.starts_with("NOT") { continue }
+    for at, spot in spots_of(sketches, number) {
+      if spot.is_sight or at == 0 or at == rows.size - 1 { continue }
+      height = rows[at].height else panic("the route was recalculated")
+      lines.push("{spot.name} | {decimal(height, 4)} | {number}:{at + 3}")
+    }
+  }
+
+  lines
+}
+
 test "a series of revisions matches the model" (
   sketches: Sketches,
   first: Official,
@@ -251,6 +266,7 @@ test "a series of revisions matches the model" (
     files =
       List.filled_by(books.size, at => BookFile { name: "{at}", contents: books[at] }).reversed()
     plan = update.plan(marks_file(official), files)
+    listing = update.list_heights(marks_file(official), files)
     books = plan.new_contents.reversed()
 
     model_run(sketches, official, edit tables)
@@ -261,6 +277,8 @@ test "a series of revisions matches the model" (
     has_flags =
       tables.any(rows => rows[0].note.starts_with("OUT") or rows[0].note.starts_with("NOT"))
     expect plan.report.has_flags() == has_flags
+    expect listing.has_flags == has_flags
+    expect listing.to_lines() == list_lines(sketches, tables)
 
     report = plan.report.to_lines()
     for number, rows in tables {

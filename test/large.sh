@@ -61,3 +61,17 @@ run_with_height 1
 run_with_height 2
 run_with_height 2
 grep -q 'no book needed a change' out
+
+# The list has each point of the chain, and none of the long route. The next folder can read it all.
+mkdir next
+echo "A | 3" > dike/marks.txt
+cksum dike/* > before
+code=0
+"$PROGRAM" --list dike > next/marks.txt 2> out || code=$?
+[ "$code" = 1 ]
+cksum dike/* | cmp - before
+[ "$(wc -l < next/marks.txt)" -eq "$((books * routes_per_book))" ]
+printf 'route next\n%s\nP1|1|||||||\nN|1|1|50|||||\nP2||0.999|50|||||\n' \
+  'point|back|fore|distance|design|corr mm|height|note|remark' > next/next.book
+"$PROGRAM" --list next > out
+[ "$(cat out)" = 'N | 3.0010 | next.book:4' ]
