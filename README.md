@@ -168,9 +168,13 @@ remark.
   a note that the program could have written.
 - *Saving.* A book is only saved with the contents that were worked out for it, and only after all
   have been worked out. It isn't saved if the system has just reported it open for writing. No other
-  code replaces or removes a file, and a dry run saves none. Any other run with a valid command line
-  that exits with 0, apart from `--help`, has saved every book that it read and that needed a
-  change, and has flagged no route.
+  code replaces or removes a file, and neither a dry run nor `--list` saves one. Any other run with
+  a valid command line that exits with 0, apart from `--help`, has saved every book that it read and
+  that needed a change, and has flagged no route.
+- *Listing.* The points that `--list` chooses are just the turning points that have a name of their
+  own, are in a recalculated route within tolerance, and are within 100 km of 0. No two share a
+  name. Each has the height that a run on the same files would enter in its row, and that row gets
+  no flag. If it exits with 0, no route is flagged. Printing them is only tested.
 - *Refusing.* A run that's refused, with exit code 2, has saved no book.
 
 **Also checked on every save,** by separate code: nothing changes but those three cells. It's proved
@@ -188,6 +192,8 @@ that the check permits just that, and that no save skips it.
 - That two whole runs which differ only in some sights agree on every other row. The proofs above
   cover the steps one at a time.
 - Which way a tie is rounded, the heading's three cells, and how the columns line up.
+- The order and the spelling of the list's lines, that another folder accepts them as its marks, and
+  that `--list` refuses just what a dry run does.
 - The report, the messages, and which of the exit codes 1, 2 and 3 is given.
 
 Whole runs are also compared with a plain model, on generated networks.

@@ -66,6 +66,19 @@ spec fn is_marks_beside_own(entry: io.WalkEntry, entries: [io.WalkEntry]) -> Boo
     and any own in entries { own.name == "marks.txt" }
 }
 
+spec fn has_seen_no_other_marks(path: Path) -> Bool {
+  last io.walk(from, _, _) returned entries and from == path and every entry in entries {
+    not is_marks_in_subfolder(entry) and not is_marks_beside_own(entry, entries)
+  }
+}
+
+spec fn are_as_read(official: [u8], given: [BookFile]) -> Bool {
+  (last folder.read_marks returned marks_file and official == marks_file.contents())
+    and last folder.read_books returned files
+    and given.size == files.size
+    and every at, file in files { given[at].contents == file.contents() }
+}
+
 // Returns the marks and the books. The caller holds the folder's lock.
 fn read_folder(path: Path) -> (folder.File, List<folder.File>) {
   listed = folder.list(path)
@@ -83,19 +96,10 @@ fn update_books(path: Path, is_dry_run: Bool) -> Summary {
   claim before folder.read_books(given) { last folder.list returned entries and given == entries }
 
   // No height is worked out while there are other marks, which would be passed over.
-  claim before update.plan(_, _) {
-    last io.walk(from, _, _) returned entries and from == path and every entry in entries {
-      not is_marks_in_subfolder(entry) and not is_marks_beside_own(entry, entries)
-    }
-  }
+  claim before update.plan(_, _) { has_seen_no_other_marks(path) }
 
   // The plan is made from the marks and from all the books that were read.
-  claim before update.plan(official, given) {
-    (last folder.read_marks returned marks_file and official == marks_file.contents())
-      and last folder.read_books returned files
-      and given.size == files.size
-      and every at, file in files { given[at].contents == file.contents() }
-  }
+  claim before update.plan(official, given) { are_as_read(official, given) }
 
   // A book is only saved with the contents that were planned for it.
   claim before folder.File.save(file, contents) {
@@ -145,6 +149,22 @@ fn update_books(path: Path, is_dry_run: Bool) -> Summary {
 }
 
 fn list_heights(path: Path) -> Summary {
+  claim never uses files except [files.read, io.lock]
+
+  // It reads just what update_books would.
+  claim before folder.list(from) { from == path and folder.lock(path) returned _ }
+  claim before folder.read_marks(from) { from == path and folder.lock(path) returned _ }
+  claim before folder.read_books(given) { last folder.list returned entries and given == entries }
+  claim before update.list_heights(official, given) {
+    has_seen_no_other_marks(path) and are_as_read(official, given)
+  }
+
+  claim if succeeds {
+    last update.list_heights returned listed
+      and result.lines == listed.to_lines()
+      and result.has_flags == listed.has_flags
+  }
+
   _lock = folder.lock(path)
   (marks, books) = read_folder(path)
   listing = update.list_heights(

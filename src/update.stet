@@ -124,6 +124,16 @@ pub fn list_heights(marks_file: [u8], books: [BookFile]) -> Listing {
   Listing.new(surveys, cascade.recalculate(surveys))
 }
 
+// The list is made from the very surveys and outcomes that a run would write into the books.
+// This only states that rule, and nothing calls it.
+pub fn list_agrees_with_run(marks_file: [u8], books: [BookFile]) -> ProofOnly<Bool> {
+  claim if succeeds { result }
+
+  run = plan(marks_file, books)
+  listed = list_heights(marks_file, books)
+  proof_only(listed.is_of(run.surveys, run.outcomes))
+}
+
 fn positions_by_name(surveys: [Survey]) -> Map<Text, Size> {
   proved require network.have_own_names(network.routes_of(surveys))
   claim every at, survey in surveys { result.get(survey.route.name) == at }
