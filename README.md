@@ -130,70 +130,72 @@ that it had. To keep those, print the list to another file first.
 
 ## What's proved, checked and tested
 
-The proofs run from the bytes that are read to the bytes that are saved. Apart from *Refusing*,
-they cover a run that doesn't refuse its input or panic. Their two ends are `plan` in src/update.stet
-and `update_books` in src/main.stet, and src/layout.stet says what they mean by a line, a cell and a
-remark.
+The proofs run from the bytes that are read to the bytes that are saved. Finding the files is only
+tested, and so is all that's printed, including the list. Apart from *Refusing*, the proofs cover a
+run that doesn't refuse its input or panic. To read them, start at `plan` in src/update.stet and
+`update_books` in src/main.stet. src/layout.stet says what they mean by a row, a cell and a remark.
 
 **Proved:**
-- *One list of marks.* No height is worked out if the folder's listing has a `marks.txt` in a
+- *One list of marks.* No height is worked out if the search of FOLDER finds a `marks.txt` in a
   subfolder that isn't hidden, or one in other capitals beside FOLDER's own.
-- *Reading.* Every row of a book is in a route, and the marks are just those in `marks.txt`.
-  Each name and number comes from its own column, and the tolerance from the route's title. A number
-  in range that's written with all its decimals, such as `1.5230`, is read at its value.
+- *Reading.* Every row of a book is in a route, if it has all eight bars and doesn't start with `#`.
+  The marks are just those in `marks.txt`. Each name and number comes from its own column, and the
+  tolerance from the route's title. A number is read at its value, but that's proved only when it's
+  written with all its decimals, as in the reading `1.5230` or the distance `50.000`.
 - *Linking.* Every route is calculated once, after those that it depends on. Each end is tied to the
-  official mark that its row names, or else to the one turning point in all the books that it names,
-  and never to a sight.
-- *Following.* A survey is recalculated just when both its ends are official marks, or points of
-  recalculated routes within tolerance, and it then uses their new heights. Any other keeps its
+  official mark that its row names, or else to the only turning point that fits the name, and never
+  to a sight.
+- *Following.* A route is recalculated just when each of its ends is an official mark, or a point of
+  a recalculated route within tolerance. It then uses their new heights. Any other route keeps its
   numbers.
 - *Adjusting.* In every recalculated route, the corrections cancel the closing error exactly. The
   heights follow from the readings and the corrections, from the one known height to the other. Up
   to any point, the corrections add up to within 0.05 mm of that point's exact share by distance. No
-  correction makes the error worse, and a route that closes gets none.
-- *Sights.* In a recalculated route, a sight has the height that's described above, and no
-  correction. That differs from the height at the end of its stretch by exactly the difference of
-  their readings. A route's stretches come from its other rows alone. Its outcome depends only on
-  those, its tolerance and its two known heights, and no row's three cells depend on a sight in
-  another row. A row has a check, with the right amount, just when it's a sight on an official mark
-  and has a height.
-- *Flagging.* A route is within tolerance just when its error is no more than the formula allows. A
-  row is flagged just when its route is outside tolerance or not updated, and old numbers keep their
-  `OUT OF TOLERANCE`. A row has a crest note, with the right amount, just when it has a height below
-  its design height.
+  correction makes the error worse, and with no error they're all 0.
+- *Sights.* In a recalculated route, a sight gets the height that's described above, and an empty
+  `corr mm` cell. Its height differs from that at the end of its stretch by exactly the difference
+  of their readings. A sight has no part in its route's closing error, or in the correction, height
+  or note of the route's other rows.
+- *Flagging.* A route is within tolerance just when its closing error, up or down, is at most its
+  tolerance × √(length in km). A row is flagged just when its route is outside tolerance or not
+  updated, and old numbers keep their `OUT OF TOLERANCE`.
+- *Notes.* A row has a `LOW by` note just when it has a height below its design height. It has a
+  `check` note just when it's a sight on an official mark and has a height. Both give the right
+  amount.
 - *Writing.* Each point's row gets that point's correction, height and note. If a later run reads
   the row, it gets the same two numbers and the same `OUT OF TOLERANCE`.
 - *Your data.* Nothing in a book changes but the `corr mm`, `height` and `note` cells of its rows.
-  In a point's row, those held only a height, a correction beside it in the program's spelling, and
-  a note that the program could have written.
+  In a point's row, a correction or a note is only overwritten if it's spelled as the program spells
+  them. Any number in the `height` cell may be overwritten, even one that you put there.
 - *Saving.* A book is only saved with the contents that were worked out for it, and only after all
   have been worked out. It isn't saved if the system has just reported it open for writing. No other
-  code replaces or removes a file, and neither a dry run nor `--list` saves one. Any other run with
-  a valid command line that exits with 0, apart from `--help`, has saved every book that it read and
-  that needed a change, and has flagged no route.
-- *Listing.* The points that `--list` chooses are just the turning points that have a name of their
-  own, are in a recalculated route within tolerance, and are within 100 km of 0. No two share a
-  name. Each has the height that a run on the same files would enter in its row, and that row gets
-  no flag. If it exits with 0, no route is flagged. Printing them is only tested.
+  code replaces or removes a file, and neither a dry run nor `--list` saves one. An update that
+  exits with 0 has flagged no route, and has saved every book that it read and that needed a change.
+- *Choosing points for `--list`.* It chooses just the turning points that share their name with no
+  other, are in a recalculated route within tolerance, and have a height within 100 km of 0. It
+  takes for each the height that an update would enter in its row, and that row would get no flag.
+  If it exits with 0, no route is flagged.
 - *Refusing.* A run that's refused, with exit code 2, has saved no book.
 
 **Also checked on every save,** by separate code: nothing changes but those three cells. It's proved
-that the check permits just that, and that no save skips it.
+that the check permits just that, and that whatever is saved meets it.
 
 **Only tested:**
-- That the listing reaches every subfolder, finding the books in it, following or refusing links,
-  and replacing a file safely. Kills, power cuts, failing disks and two runs at once are simulated.
+- Reading the command line, searching every subfolder, opening the books and `marks.txt`, following
+  or refusing links, and replacing a file safely. Kills, power cuts, failing disks and two runs at
+  once are simulated.
 - That correct files are accepted, including those that the program wrote. The proofs would still
   hold if it refused them.
-- That a number in any other spelling, such as `1.523` or `+.5`, is read at its value. The claims
-  use the program's own readers of numbers.
+- That a number in any other spelling, such as `1.523`, `50` or `+.5`, is read at its value. That's
+  most of the numbers in a real book, and the other proofs take them as the program read them.
+- That a row with too few bars, or a point named `#3`, is refused and not passed over.
 - The other mistakes that are refused, such as a wrong heading, a turning point on an official mark
   or a sight with a distance.
-- That two whole runs which differ only in some sights agree on every other row. The proofs above
-  cover the steps one at a time.
+- That changing a sight changes no other row in any book, over a whole run. The proofs cover one
+  route at a time.
 - Which way a tie is rounded, the heading's three cells, and how the columns line up.
-- The order and the spelling of the list's lines, that another folder accepts them as its marks, and
-  that `--list` refuses just what a dry run does.
+- That `--list` prints each chosen point once, in order, with its name, height and place. That
+  another folder accepts those lines as its marks, and that `--list` refuses just what a dry run does.
 - The report, the messages, and which of the exit codes 1, 2 and 3 is given.
 
 Whole runs are also compared with a plain model, on generated networks.
