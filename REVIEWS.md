@@ -61,3 +61,68 @@ ticket doesn't ask for. It does say so, and exits with 1.
 - 20,000 books (4 s), and 200,000 routes in a chain, in a circle and with ambiguous ends (each under 2 s).
 
 Not tried: files that the user may not read or write, and a disk that ignores capitals.
+
+## 2027-01-07, a second review, of e2a59b7
+
+The code is the same as above. Two small bugs, both in which mistake a refusal names. Each run exits
+with 2 and changes no book, as it should. No wrong height, note, report or list was found. The bug
+with a FOLDER that ends in `/.` is still there.
+
+### Bug 1: a stray line in a table gets a correct row blamed
+- **Input:** a copy of example/, with the `# ` left off the remark in line 6 of ramp.book, so that it
+  reads `The staff was wiped here.`
+- **Right answer:** a message about `ramp.book:6`. That's the file's only mistake, and NOTES.md says
+  that each file's first mistake is reported.
+- **What it did:** it blamed R-1, a correct turning point in the middle of the route, and never
+  mentioned line 6:
+
+      ramp.book:5: a route's last point has no back reading
+
+  To satisfy that message, a surveyor deletes R-1's raw reading `1.310`. Only then is line 6 named.
+- **Other places:** in north.book, a line `Windy here.` after K-1 gave `north.book:6: a route can't
+  start or end with an intermediate sight`. A line of dashes under the heading gave `north.book:2:
+  the route crest needs at least two points`, and `Observer: Jan` under the title gave
+  `north.book:2: the route crest has no table`.
+
+### Bug 2: the mistake that's reported isn't always the file's first
+- **Input:** a copy of example/, with `0,812` for `0.812` in line 5 of north.book, and `0,830` for
+  `0.830` in line 7.
+- **Right answer:** line 5, by the same rule in NOTES.md.
+- **What it did:** it named only line 7. Likewise, too few bars in line 8 were named in place of a
+  `0,411` in line 5, and in marks.txt a `#3 | 2.0` in line 2 in place of an `A | 1,5` in line 1.
+  What it names is a real mistake, so this does little harm.
+
+### For the owner to decide
+These add to the ten above. None breaks a stated rule. All were seen, and the worst is first.
+
+1. **One read-only book stops every book after it, on every run.** With a read-only `2019.book` that
+   needed new heights, north.book and ramp.book kept their old ones, with no flag and no report. The
+   run exits with 3 and says `access is denied (0 updated, 3 to go; run again to finish)`, but running
+   again does the same. A dry run says `would update 2019.book`, and exits with 0. A colleague's book
+   that you may not write stops a run too. Root replaces a read-only book without a word.
+2. **A `marks.txt` that's saved during a run goes unnoticed.** The run went on to save heights from the
+   old marks, and exited with 0. README.md's "don't edit during a run" stands in a paragraph on books.
+3. **The advice for an ambiguous end can lead nowhere.** A route `a` that starts on the ramp's `TP`,
+   and has a `TP` of its own, is told to `choose one, as in "TP @ a"`. That's then refused as a
+   circle, and `TP @ ramp` is what works.
+4. **A run that has waited 10 s for the folder advises ending the other run.** It prints `waiting for
+   the lock on d/: end the run that has it`, and some words on WASI, on standard error. Waiting is
+   enough, and it then finishes correctly.
+5. **A subfolder that can't be read stops the run,** even `lost+found` where FOLDER is a disk's top.
+
+### What was tried
+- Permissions, with root's capabilities dropped so that modes apply: read-only and unreadable books,
+  marks and subfolders, and books of another owner or group. No book was passed over in silence.
+  Modes, access lists and attributes were kept. A colleague's writable book becomes yours.
+- 900 histories of 15 runs each against a separate model, which also gave the report's whole text.
+  Between runs, rows were added and removed, sights and turning points swapped, routes extended and
+  moved to other books, and marks, readings, designs and tolerances changed, in flagged routes too.
+  Every report, dry run, list, cell and exit code agreed.
+- 15,000 damaged copies of the example. None panicked or changed a reading or a remark, `--list` and a
+  dry run refused just what a run did, and a second run changed nothing.
+- Closed, full and non-blocking outputs, misspelled options, FOLDER through links, `..` and hidden
+  folders, a 255-byte name, 600 subfolders with 64 open files allowed, and other files coming and
+  going during 3,000 runs. A book 6,000 bytes down a path is refused, with exit code 2.
+- A route of a million points, its list as another folder's marks, and 200,000 photos (each under 2 s).
+
+Still not tried: a disk that ignores capitals, and a network disk.
