@@ -1,11 +1,7 @@
 # Notes
 
 ## Open questions
-Each is followed by what the program does until the owner says otherwise.
-
-- **Should `--list` give the points of a route that's OUT OF TOLERANCE or NOT UPDATED?** The ticket
-  doesn't leave them out, but the next section's surveys would get heights from them, with no flag,
-  against rule 4. So they're left out, a line on standard error says so, and the exit code is 1.
+None.
 
 ## Rules that must always hold
 1. My raw readings and remarks never change.
