@@ -674,9 +674,15 @@ test "whatever fails, a list changes no book, and is whole if the exit code is 0
 
 const example: [(Str, [u8])] = embed "../example/"
 
-test "the example is up to date, and its revision goes as README.md says" with scenarios {
+fn with_example(scene: fn()) {
   scenarios.run(main, autostart: false, () => {
     for (name, contents) in example { write_file("dike/{name}", contents) }
+    scene()
+  })
+}
+
+test "the example is up to date, and its revision goes as README.md says" with scenarios {
+  with_example(() => {
     expect run_command("dike").stdout.ends_with("\nno book needed a change\n")
     listed = """
       CR-1 | 3.4568 | north.book:5
@@ -702,5 +708,77 @@ test "the example is up to date, and its revision goes as README.md says" with s
 
       """
     expect run_command("dike") == CommandResult { stdout: expected }
+  })
+}
+
+fn text_of(name: Str) -> Text { read_file("dike/{name}") else panic("{name} is gone") }
+
+fn edit_file(name: Str, from: Str, to: Str) {
+  expect text_of(name).contains(from)
+  write_file("dike/{name}", text_of(name).replace(from, to))
+}
+
+// Every kind of run has to name just this mistake, and leave the files as they are.
+fn expect_refusal(mistake: Str) {
+  names = ["marks.txt", "north.book", "ramp.book", "crest.book"]
+  before = names.map(name => read_file("dike/{name}"))
+  for command in ["dike", "-n dike", "--list dike"] {
+    expect run_command(command)
+      == CommandResult { exit_code: 2, stderr: "{mistake}\nlevelbook: no book was changed\n" }
+  }
+
+  expect names.map(name => read_file("dike/{name}")) == before
+}
+
+const spaced_crest = """
+  route crest
+  point | back | fore | distance | design | corr mm | height | note | remark
+  A | 1.500 |  |  |  |  |  |  |
+  K1 |  | IS 0.110 |  | 3.400 |  |  |  |
+  CR-1 | 1.200 | 0.100 | 100 |  |  |  |  |
+  CR-2 | 1.000 | 1.250 | 50 | 3.400 |  |  |  |
+  B |  | 1.848 | 100 |  |  |  |  |
+
+  """
+
+fn with_crest(scene: fn()) { with_section([("crest.book", spaced_crest)], scene) }
+
+fn unseen(code: Str) -> Text {
+  "a name can't contain {code}, which is hard to see; type the name again"
+}
+
+test "a second height for a mark can't hide behind a byte-order mark" with scenarios {
+  with_example(() => {
+    write_file("dike/marks.txt", text_of("marks.txt") + "\u{feff}BM-102 | 2.6412\n")
+    expect_refusal("marks.txt:4: {unseen("U+FEFF")}")
+  })
+
+  with_crest(() => {
+    write_file("dike/marks.txt", "A | 2.0000\nB | 2.5000\n\u{feff}B | 2.4960\n")
+    expect_refusal("marks.txt:3: {unseen("U+FEFF")}")
+  })
+}
+
+test "a no-break space can't take away a check" with scenarios {
+  with_example(() => {
+    edit_file("ramp.book", "BM-101", "BM-101\u{a0}")
+    expect_refusal("ramp.book:8: {unseen("U+00A0")}")
+  })
+
+  with_crest(() => {
+    edit_file("crest.book", "B |", "A\u{a0} |  | IS 2.349 |  |  |  |  |  |\nB |")
+    expect_refusal("crest.book:7: {unseen("U+00A0")}")
+  })
+}
+
+test "a file may start with a byte-order mark, and a remark may hold anything" with scenarios {
+  with_crest(() => {
+    write_file("dike/marks.txt", "\u{feff}A | 2.0000 | bolt\u{a0}7\nB | 2.5000\n")
+    edit_file("crest.book", "route", "\u{feff}# Levelled at 9\u{a0}am\nroute")
+    edit_file("crest.book", "CR-1", "Brücke 1")
+    edit_file("crest.book", "|\nCR-2", "| 2\u{202f}m from the\u{200b} rail\nCR-2")
+    expect run_command("--list dike") == CommandResult {
+      stdout: "Brücke 1 | 3.3992 | crest.book:6\nCR-2 | 3.3488 | crest.book:7\n",
+    }
   })
 }
