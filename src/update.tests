@@ -114,3 +114,93 @@ test "each file's first mistake is reported" {
 
   panic("the mistakes weren't noticed")
 }
+
+// The characters that README.md rules out of a name, since they're hard to see.
+const unseen_ranges = [
+  (0xa0, 0xa0),
+  (0xad, 0xad),
+  (0x2000, 0x200f),
+  (0x2028, 0x202f),
+  (0x205f, 0x2060),
+  (0x3000, 0x3000),
+  (0xfeff, 0xfeff),
+]
+
+// Every place that has a name, and the line that it's on.
+table NamePlace | place: Str {
+  mark          | "marks.txt:2"
+  title         | "b0:1"
+  long_title    | "b0:1"
+  start         | "b0:3"
+  source        | "b0:3"
+  sight         | "b0:4"
+  turning_point | "b0:5"
+  end           | "b0:6"
+}
+
+// The mistakes in a folder that has this name in this place, and no other fault.
+fn mistakes_with_name(name: Str, place: NamePlace) -> List<Text> {
+  title = match place {
+    :title => "{name}"
+    :long_title => "{name} tolerance 5"
+    else => "r"
+  }
+
+  start = match place {
+    :start => "{name}"
+    :source => "Q @ {name}"
+    else => "A"
+  }
+
+  first = route(title, [
+    "{start}|1",
+    "{if place is :sight { name } else { "K" }}||IS 1",
+    "{if place is :turning_point { name } else { "P" }}|1|1|50",
+    "{if place is :end { name } else { "A" }}||1|50",
+  ])
+  second = flat_route(if place is :source { name } else { "other" }, [
+    "A",
+    "Q",
+    if place is :start | :end { "{name}" } else { "R" },
+    "A",
+  ])
+  official = "A|0\n{if place is :mark { name } else { "B" }}|0"
+  _ = plan_for(official, [copy (first + second).bytes]) catch Mistakes(found) {
+    return found.all.map(mistake => "{mistake}")
+  }
+
+  []
+}
+
+test "an unseen character is refused wherever it stands in any name, and those near it aren't" {
+  place = each(NamePlace.all)
+  for (low, high) in unseen_ranges {
+    for code in low..=high + 1 {
+      char = Char.of(u32(code)) else panic("no range has a surrogate")
+      for name in ["{char}", "{char}X", "X{char}Y", "X{char}"] {
+        mistakes = mistakes_with_name(name, place)
+        if code > high {
+          expect mistakes.is_empty()
+        } else {
+          expect mistakes.size == 1 and mistakes[0].starts_with("{place.place}: ")
+          expect mistakes[0].contains("U+{code.hex(4).upper_ascii()},")
+        }
+      }
+    }
+  }
+}
+
+test "any other character that can be printed may be in a name, but for @" {
+  for code in 0..=0x1_ffff {
+    char = Char.of(u32(code)) else continue
+    is_refused = {
+      text_file.check_name(text_file.Place { file: "b", line: 1 }, "X{char}")
+      false
+    } catch _ {
+      true
+    }
+
+    is_unseen = unseen_ranges.any(((low, high)) => low <= code <= high)
+    expect is_refused == (is_unseen or char == '@' or char.is_unsafe_to_print())
+  }
+}
