@@ -79,5 +79,3 @@ None.
   one of them are in flagged routes.
 - `--list` leaves out a point whose height is more than 100 km from 0, since `marks.txt` would refuse
   it (rule 12). That doesn't change the exit code.
-- If the first name in the list starts with a byte-order mark, another is printed before it, since
-  the first in a file isn't read as part of a name (rule 12).

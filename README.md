@@ -46,6 +46,12 @@ its height in meters and, if you like, a remark:
 
     BM-101 | 2.3450 | bolt in the sluice wall
 
+The name of a mark, a point or a route may not contain a character that shows as a plain space or not
+at all: U+00A0, U+00AD, U+2000 to U+200F, U+2028 to U+202F, U+205F, U+2060, U+3000 or U+FEFF. The
+run is refused, with the line and the character's code. A file may still start with a byte-order
+mark, and a remark may hold anything. Other names that look alike remain different names, such as
+`BM-101` with a hyphen and `BM–101` with a dash.
+
 A book has any number of routes, each with a title, this heading, and a row for each point:
 
     route crest tolerance 12
@@ -189,8 +195,8 @@ that the check permits just that, and that whatever is saved meets it.
 - That a number in any other spelling, such as `1.523`, `50` or `+.5`, is read at its value. That's
   most of the numbers in a real book, and the other proofs take them as the program read them.
 - That a row with too few bars, or a point named `#3`, is refused and not passed over.
-- The other mistakes that are refused, such as a wrong heading, a turning point on an official mark
-  or a sight with a distance.
+- The other mistakes that are refused, such as a wrong heading, a turning point on an official mark,
+  a sight with a distance or an unseen character in a name.
 - That changing a sight changes no other row in any book, over a whole run. The proofs cover one
   route at a time.
 - Which way a tie is rounded, the heading's three cells, and how the columns line up.

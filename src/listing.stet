@@ -176,15 +176,6 @@ fn mark_for(point: Point, outcome: Outcome) -> Mark? {
   Mark { name: point.name, height, place: point.place }
 }
 
-const byte_order_mark = "\u{feff}"
-
 pub fn Listing.to_lines(self) -> List<Text> {
-  var lines = @marks.map(mark => "{mark.name} | {units.meters(mark.height)} | {mark.place}")
-
-  // A name that was pasted into a book may start with one, and a reader drops a file's first.
-  if lines.first() is some(line) and line.starts_with(byte_order_mark) {
-    lines[0] = byte_order_mark + line
-  }
-
-  lines
+  @marks.map(mark => "{mark.name} | {units.meters(mark.height)} | {mark.place}")
 }

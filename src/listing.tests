@@ -67,8 +67,7 @@ test "a height that marks.txt would refuse is left out" {
   expect marks.parse(lines.join("\n")).keys() == ["P", "R"]
 }
 
-test "a first name that starts with a byte-order mark is read back whole" {
+test "a name that starts with a byte-order mark, which a reader would drop, is never listed" {
   name = "\u{feff}{each("", "P", "#3", "# P", " P", "\u{feff}P")}"
-  lines = lines_of("A|0", [flat_route("loop", ["A", name, "P", "A"])])
-  expect marks.parse(lines.join("\n")).keys() == [name, "P"]
+  expect lines_of("A|0", [flat_route("loop", ["A", name, "P", "A"])]) fails network.Mistakes { .. }
 }

@@ -635,7 +635,7 @@ test "a book's name can't break a line of the list" with scenarios {
 }
 
 // Few enough that names are often shared, and each is awkward at the start of a line or a cell.
-const name_pieces: List<Text> = ["P", "é", " ", "\u{a0}", "\u{feff}", "\u{fffd}", "#", "-1"]
+const name_pieces: List<Text> = ["P", "é", " ", "\u{1680}", "\u{2061}", "\u{fffd}", "#", "-1"]
 
 type Pieces = List<u8> where 1 <= it.size <= 3
 type Names = List<Pieces> where it.size <= 6

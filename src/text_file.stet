@@ -109,7 +109,18 @@ fn Line.decode(self, bytes: [u8]) -> Text {
 
 pub fn check_name(place: Place, name: Str) {
   if name.is_empty() { fail place.mistake("a name is missing") }
-  if name.char_list().any(char => char == '@' or char.is_unsafe_to_print()) {
+  chars = name.char_list()
+  if chars.first_where(is_unseen) is some(char) {
+    code = Int(char).hex(4).upper_ascii()
+    fail place.mistake("a name can't contain U+{code}, which is hard to see; type the name again")
+  }
+
+  if chars.any(char => char == '@' or char.is_unsafe_to_print()) {
     fail place.mistake("a name can't contain @ or a control character")
   }
+}
+
+// These show as a plain space or not at all, so a name that has one looks like another name.
+fn is_unseen(char: Char) -> Bool {
+  Int(char) is 0xa0 | 0xad | 0x2000..=0x200f | 0x2028..=0x202f | 0x205f | 0x2060 | 0x3000 | 0xfeff
 }
