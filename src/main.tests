@@ -782,3 +782,46 @@ test "a file may start with a byte-order mark, and a remark may hold anything" w
     }
   })
 }
+
+fn still_needs(name: Str, advice: Str, cause: Str) -> Text {
+  "levelbook: {name} still needs its change; {advice} (dike/{name}: {cause})\n"
+}
+
+fn still_denied(name: Str) -> Text {
+  still_needs(name, "make it writable, as well as its folder, and run again", "access is denied")
+}
+
+test "a read-only book doesn't hold up the others" with scenarios {
+  with_example(() => {
+    old_book = flat_route("old", ["BM-102", "X", "BM-102"])
+    write_file("dike/2019.book", old_book)
+    set_mode("dike/2019.book", 0o444)
+    edit_file("marks.txt", "2.6452", "2.6412")
+    planned = run_command("-n dike")
+    expect planned.exit_code == 0 and planned.stdout.contains("would update 2019.book\n")
+
+    (whole_report, _) = planned.stdout.cut_text("would update")
+    expect run_command("dike") == CommandResult {
+      exit_code: 3,
+      stdout: "{whole_report}updated north.book\nupdated ramp.book\n",
+      stderr: still_denied("2019.book"),
+    }
+
+    expect text_of("2019.book") == old_book
+    expect text_of("north.book").contains("| 2.6412 |")
+    expect text_of("ramp.book").contains("| 3.3650 |")
+  })
+}
+
+test "a book that isn't saved is named, with exit code 3, even if the reader went away"
+    with scenarios {
+  with_dike(() => {
+    set_mode("dike/2026/spur.book", 0o444)
+    before = scenarios.checkpoint()
+    process = start_command("dike")
+    process.close_output()
+    expect process.wait_for_exit(1m) == 3
+    expect before.was_logged("2026/spur.book still needs its change")
+    expect text_of("main.book") == updated_main_book
+  })
+}
