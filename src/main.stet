@@ -110,6 +110,9 @@ fn update_books(path: Path, is_dry_run: Bool) -> Summary {
       }
   }
 
+  // Once the saving has begun, no book's trouble ends the run.
+  claim if fails { folder.File.save never called }
+
   // A run that finishes has saved each book that needed it, and tells whether a route is flagged.
   claim if succeeds {
     last folder.read_books returned files

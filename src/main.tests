@@ -1,6 +1,7 @@
 // These tests run the real main on a simulated machine.
 import file_details
 import sim
+import system
 import server/scenarios {
   CommandResult, check_all_or_nothing, check_concurrent, read_file, run_command, main_host,
   start_command, write_file,
@@ -823,5 +824,74 @@ test "a book that isn't saved is named, with exit code 3, even if the reader wen
     expect process.wait_for_exit(1m) == 3
     expect before.was_logged("2026/spur.book still needs its change")
     expect text_of("main.book") == updated_main_book
+  })
+}
+
+type Obstacle = nothing | read_only | read_only_folder | busy
+data DrawnBook { obstacle: Obstacle, is_up_to_date: Bool }
+type DrawnBooks = List<DrawnBook> where 1 <= it.size <= 4
+
+fn open_to_write(path: Path) -> system.OpenFile {
+  main_host().edit_disk(disk => {
+    with Fs, Disk, FileInfo, FileControl = edit disk {
+      :ok(file) = Disk.open(:path(path), :write, :default) else panic("the book can't be opened")
+      file
+    }
+  })
+}
+
+test "each book that can be saved gets what it would in a run where all can" (
+  books: DrawnBooks,
+  is_flagged: Bool,
+) with scenarios {
+  scenarios.run(main, autostart: false, () => {
+    // Each book takes a height from the one before it. The folder "free" has no obstacles.
+    names = List.filled_by(books.size, at => "s{at}/b.book")
+    official = "A | 0\nP0 | {if is_flagged { "0.2" } else { "0.002" }}\n"
+    for top in ["dike", "free"] { write_file("{top}/marks.txt", official) }
+    for at, name in names {
+      write_file("free/{name}", flat_route("r{at}", ["P{at}", "P{at + 1}", "A"]))
+    }
+
+    new = names.map(name => read_file("free/{name}"))
+    expect run_command("free").exit_code == if is_flagged { 1 } else { 0 }
+    filled = names.map(name => read_file("free/{name}"))
+
+    var open_files = List<system.OpenFile>()
+    var expected = List<Text?>()
+    var updates = ""
+    var complaints = ""
+    for at, book in books {
+      before = if book.is_up_to_date { filled[at] } else { new[at] }
+      write_file("dike/{names[at]}", before else panic("the book was written"))
+      match book.obstacle {
+        :nothing => {}
+        :read_only => set_mode("dike/s{at}/b.book", 0o444)
+        :read_only_folder => set_mode("dike/s{at}", 0o555)
+        :busy => open_files.push(open_to_write("dike/s{at}/b.book"))
+      }
+
+      expected.push(if book.obstacle is :nothing { filled[at] } else { before })
+      if book.is_up_to_date { continue }
+      match book.obstacle {
+        :nothing => updates.add("updated {names[at]}\n")
+        :read_only | :read_only_folder => complaints.add(still_denied(names[at]))
+        :busy => complaints.add(
+          still_needs(names[at], "close the program that has it open, and run again", "it's busy")
+        )
+      }
+    }
+
+    planned = run_command("-n dike")
+    expect planned.exit_code == if is_flagged { 1 } else { 0 }
+    expect run_command("--list dike") == run_command("--list free")
+    expect run_command("dike") == CommandResult {
+      exit_code: if complaints.is_empty() { planned.exit_code } else { 3 },
+      stdout: planned.stdout.cut_text("would update").0 + updates,
+      stderr: complaints,
+    }
+
+    expect names.map(name => read_file("dike/{name}")) == expected
+    open_files.clear()
   })
 }
