@@ -24,6 +24,8 @@ None.
 12. What `--list` prints can serve as another folder's `marks.txt`, just as it's printed.
 13. A listed height is the one that a run would enter in that point's row.
 14. `--list` changes no file, and a run without it is as it was before there was a list.
+15. A book that can't be saved stays untouched, is never reported as updated, and never gives exit
+    code 0 or 1. If it's read-only or busy, it holds up no other book.
 
 ## Other rules
 - A route outside tolerance gets new heights itself, so that its crest points are still compared
@@ -55,6 +57,11 @@ None.
   overwritten. That includes a correction with no height beside it, and a check in a row that isn't
   a sight, even if it once was. So is anything but a number in the height column. A number there is
   always replaced, even a design height that has slipped.
+- Every book that needs a change is tried, whatever made another's save fail. So the surveys that
+  depend on a book that wasn't saved are ahead of it, until it is.
+- If the disk fails just after a book was replaced, the book may show its new heights, but a power cut
+  could take them back. So it's named as still needing its change, and the next run makes it last.
+- After a failed save, the exit code is 3 even if the report's reader went away.
 - A book is replaced by a new file, so a hard link to it keeps the old heights.
 - The program's three columns are padded to line up, in the heading too. No other spacing changes.
 - A name is matched exactly, including its case. It's UTF-8, without `|`, `@` or control characters,

@@ -36,8 +36,13 @@ It prints:
 | 0 | Every route is within tolerance. There may be low crest points. |
 | 1 | The run finished, but a route is outside tolerance. |
 | 2 | The command line or a file has a mistake, or the folder can't be used. No book was changed. |
-| 3 | A book couldn't be saved, or the report couldn't be printed. Mend the cause and run it again. |
+| 3 | A book couldn't be saved, even if a route is also outside tolerance, or the report couldn't be printed. Mend the cause and run it again. |
 | 141 | The report's reader went away, as with `head`. The books were dealt with before that. |
+
+A book that can't be saved, such as one that's read-only or open in another program, is left as it
+is. The others are still saved, with the heights that they'd have got anyway. The whole report is
+printed, with an `updated` line for just the books that were saved, and standard error names each
+book that still needs its change. A dry run doesn't find out whether a book can be saved.
 
 ## The files
 
@@ -175,8 +180,10 @@ run that doesn't refuse its input or panic. To read them, start at `plan` in src
   them. Any number in the `height` cell may be overwritten, even one that you put there.
 - *Saving.* A book is only saved with the contents that were worked out for it, and only after all
   have been worked out. It isn't saved if the system has just reported it open for writing. No other
-  code replaces or removes a file, and neither a dry run nor `--list` saves one. An update that
-  exits with 0 has flagged no route, and has saved every book that it read and that needed a change.
+  code replaces or removes a file, and neither a dry run nor `--list` saves one. Once the saving has
+  begun, every book that was read and needs a change is tried, whatever became of the others. If a
+  save fails, the exit code is 3. An update that exits with 0 has flagged no route, and has saved
+  every one of those books.
 - *Choosing points for `--list`.* It chooses just the turning points that share their name with no
   other, are in a recalculated route within tolerance, and have a height within 100 km of 0. It
   takes for each the height that an update would enter in its row, and that row would get no flag.
@@ -202,12 +209,13 @@ that the check permits just that, and that whatever is saved meets it.
 - Which way a tie is rounded, the heading's three cells, and how the columns line up.
 - That `--list` prints each chosen point once, in order, with its name, height and place. That
   another folder accepts those lines as its marks, and that `--list` refuses just what a dry run does.
-- The report, the messages, and which of the exit codes 1, 2 and 3 is given.
+- The report, including its `updated` lines, and the messages. That a book whose save fails is left as
+  it was. Which of the exit codes 1, 2 and 3 is given when no save has failed.
 
 Whole runs are also compared with a plain model, on generated networks.
 
 Each book is replaced in one step, but not all books together: after a crash some may be old and
-some new, and the next run finishes the work. The run stops at a book that it has to replace if
-someone has saved that since it was read, or if a program has it open for writing ("it's busy").
+some new, and the next run finishes the work. A book isn't replaced if someone has saved it since it
+was read, or if a program has it open for writing ("it's busy").
 Only Linux reports the latter, and only for your own files on a local disk. An edit that begins in
 the instant before the book is replaced can still be lost, so don't edit during a run.

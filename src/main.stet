@@ -44,12 +44,19 @@ const exit_refused: u8 = 2
 const exit_unfinished: u8 = 3
 
 data NoBooks {}
-data SaveFailed { cause: io.Error, saved: Int, left: Int }
-data Summary { lines: List<Text>, has_flags: Bool }
+data UnsavedBook { name: Text, cause: io.Error }
+data Summary { lines: List<Text>, has_flags: Bool, unsaved: List<UnsavedBook> = [] }
 
 spec fn is_saved_as(book: folder.File, contents: [u8]) -> Bool {
   book.contents() == contents
     or any folder.File.save(file, saved) returned _ { file == book and saved == contents }
+}
+
+// The book has these contents, or else saving it failed and it's named among the unsaved.
+spec fn is_dealt_with(book: folder.File, contents: [u8], unsaved: [UnsavedBook]) -> Bool {
+  is_saved_as(book, contents)
+    or ((any folder.File.save(file, _) failed _ { file == book })
+      and any left in unsaved { left.name == book.name })
 }
 
 spec fn is_marks_in_subfolder(entry: io.WalkEntry) -> Bool {
@@ -113,14 +120,19 @@ fn update_books(path: Path, is_dry_run: Bool) -> Summary {
   // Once the saving has begun, no book's trouble ends the run.
   claim if fails { folder.File.save never called }
 
-  // A run that finishes has saved each book that needed it, and tells whether a route is flagged.
+  // A run that finishes has tried to save each book that needed it, and tells which it couldn't and
+  // whether a route is flagged.
   claim if succeeds {
     last folder.read_books returned files
       and last update.plan returned planned
       and result.has_flags == planned.report.has_flags()
       and planned.new_contents.size == files.size
-      and (is_dry_run or every at, file in files { is_saved_as(file, planned.new_contents[at]) })
+      and (is_dry_run or every at, file in files {
+        is_dealt_with(file, planned.new_contents[at], result.unsaved)
+      })
   }
+
+  claim if succeeds and folder.File.save failed _ { not result.unsaved.is_empty() }
 
   _lock = folder.lock(path)
   (marks, books) = read_folder(path)
@@ -132,15 +144,16 @@ fn update_books(path: Path, is_dry_run: Bool) -> Summary {
     List.filled_by(books.size, at => at).filter(at => books[at].contents() != plan.new_contents[at])
   if not is_dry_run { folder.sync_folders(books) }
 
-  var lines = plan.report.to_lines()
+  var lines = plan.report.to_lines(), unsaved = List<UnsavedBook>()
   for done, at in changed {
     invariant is_dry_run or every earlier in changed[..done] {
-      is_saved_as(books[earlier], plan.new_contents[earlier])
+      is_dealt_with(books[earlier], plan.new_contents[earlier], unsaved)
     }
 
     if not is_dry_run {
       books[at].save(plan.new_contents[at]) catch cause {
-        fail SaveFailed { cause, saved: done, left: changed.size - done }
+        unsaved.push(UnsavedBook { name: books[at].name, cause })
+        continue
       }
     }
 
@@ -148,7 +161,7 @@ fn update_books(path: Path, is_dry_run: Bool) -> Summary {
   }
 
   if changed.is_empty() { lines.push("no book needed a change") }
-  Summary { lines, has_flags: plan.report.has_flags() }
+  Summary { lines, has_flags: plan.report.has_flags(), unsaved }
 }
 
 fn list_heights(path: Path) -> Summary {
@@ -186,6 +199,24 @@ fn stop(exit_code: u8, message: Str) -> u8 {
   exit_code
 }
 
+fn UnsavedBook.complaint(self) -> Text {
+  advice = match @cause.reason {
+    :denied | :read_only => "make it writable, as well as its folder, and run again"
+    :busy => "close the program that has it open, and run again"
+    else => "run again to finish"
+  }
+
+  "{@name} still needs its change; {advice} ({@cause.unquoted()})"
+}
+
+// This doesn't use with_stdout, where a closed pipe would end the run before the books are named.
+fn report_unsaved(summary: Summary) -> u8 {
+  text = summary.lines.map(line => "{printf.replace_control_chars(line)}\n").join("")
+  io.write_stdout(text) catch e { complain("the report is incomplete: {e}") }
+  for book in summary.unsaved { complain(book.complaint()) }
+  exit_unfinished
+}
+
 fn main() -> u8 {
   claim cli.read<Options> called
   claim before update_books(from, is_dry_run) {
@@ -207,13 +238,16 @@ fn main() -> u8 {
       if given.list {
         last list_heights returned listed and not listed.has_flags
       } else {
-        last update_books returned summary and not summary.has_flags
+        last update_books returned summary and not summary.has_flags and summary.unsaved.is_empty()
       }
     }
   }
 
   // A run that's refused changes no book.
   claim if result == 2 { folder.File.save never called }
+
+  // A book that can't be saved never passes for a finished run.
+  claim if folder.File.save failed _ { result == 3 }
 
   options = cli.read<Options>("levelbook") catch e { return cli.report(e) }
   path = options.folder.path()
@@ -249,12 +283,10 @@ fn main() -> u8 {
         for mistake in found.all { io.print_error(printf.replace_control_chars("{mistake}")) }
         return stop(exit_refused, "no book was changed")
       }
-      SaveFailed(save) => {
-        progress = "{save.saved} updated, {save.left} to go; run again to finish"
-        return stop(exit_unfinished, "{save.cause.unquoted()} ({progress})")
-      }
     }
   }
+
+  if not summary.unsaved.is_empty() { return report_unsaved(summary) }
 
   // This comes after the saves, so that a closed pipe can't end the run halfway through them.
   io.with_stdout(add => {

@@ -315,6 +315,9 @@ test "whatever fails, each book is whole, and another run finishes the work" wit
       or read_file("dike/2026/spur.book") == updated_spur_book
     if outcome.exit_code == 0 { expect is_updated() }
     if outcome.exit_code == 2 { expect is_untouched() }
+    for (name, was) in [("main.book", main_book), ("2026/spur.book", spur_book)] {
+      if text_of(name) == was { expect not outcome.stdout.contains("updated {name}\n") }
+    }
 
     expect run_command("dike").exit_code == 0
     expect is_updated()
@@ -824,6 +827,21 @@ test "a book that isn't saved is named, with exit code 3, even if the reader wen
     expect process.wait_for_exit(1m) == 3
     expect before.was_logged("2026/spur.book still needs its change")
     expect text_of("main.book") == updated_main_book
+  })
+}
+
+test "on a full disk, the report is printed, and each book is named" with scenarios {
+  with_dike(() => {
+    main_host().edit_disk(disk => { disk.free_bytes = 0 })
+    expect run_command("dike") == CommandResult {
+      exit_code: 3,
+      stdout: report,
+      stderr: ["2026/spur.book", "main.book"]
+        .map(name => still_needs(name, "run again to finish", "the disk is full"))
+        .join(""),
+    }
+
+    expect is_untouched()
   })
 }
 

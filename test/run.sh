@@ -139,7 +139,8 @@ echo '# Seepage at P.' >&3
 exec 3>&-
 expect_text dike/loop.book 'Seepage at P.'
 [ "$code" = 3 ]
-expect_text err loop.book
+expect_text err 'loop.book still needs its change; close the program that has it open'
+expect_text out '1 route,'
 expect_exit 0 "$PROGRAM" dike
 expect_text dike/loop.book '| 1.9700 |'
 expect_text dike/loop.book 'Seepage at P.'
