@@ -913,3 +913,26 @@ test "each book that can be saved gets what it would in a run where all can" (
     open_files.clear()
   })
 }
+
+const stray =
+  "expected \"route NAME\", \"route NAME tolerance MM\", a row, " + "or a remark that starts with #"
+
+test "a stray line is named, and not the correct line before it" with scenarios {
+  with_example(() => {
+    (name, from, to, line) = each(
+      ("ramp.book", "# The staff", "The staff", 6),
+      ("north.book", "\nK-2", "\nWindy here.\nK-2", 7),
+      ("north.book", "\nBM-101", "\n--------\nBM-101", 4),
+      ("north.book", "\npoint", "\nObserver: Jan\npoint", 3),
+    )
+    edit_file(name, from, to)
+    expect_refusal("{name}:{line}: {stray}")
+  })
+
+  with_crest(() => {
+    (next, text, line) =
+      each(("CR-2", "The staff was wiped here.", 6), ("point", "Observer: Jan", 2))
+    edit_file("crest.book", next, "{text}\n{next}")
+    expect_refusal("crest.book:{line}: {stray}")
+  })
+}
