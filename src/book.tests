@@ -1,7 +1,7 @@
 import tasks
 import ./samples { heading, route }
 
-fn mistake_in(contents: Str) -> Text {
+fn mistake_in(contents: [u8]) -> Text {
   _ = parse("b", contents) catch mistake { return "{mistake}" }
   "none"
 }
@@ -137,4 +137,49 @@ test "a damaged book is read or refused" (position: u16, new_byte: u8?) {
     limits: tasks.Limits { cpu: :total(1s), memory: 1 << 28 },
     () => parse("b", contents).size catch text_file.Mistake(_) { 0 },
   )
+}
+
+// A book with no mistake, and with every kind of line. Its last route has as few as it may.
+const correct_lines: List<Text> = [
+  "# North dike",
+  "route crest tolerance 5",
+  heading,
+  "A|1.5|||||||",
+  "K||IS 1.4||||||",
+  "P|1.5|1.5|50|3.4||||",
+  "",
+  "Q|1.5|1.5|50|||||",
+  "L||IS 1.4||||||",
+  "R @ spur||1.5|50|||||",
+  "route spur",
+  heading,
+  "P @ crest|1.5|||||||",
+  "A||1.5|50|||||",
+]
+
+const stray_lines: List<List<u8>> = [
+  "Windy here.",
+  "Observer: Jan",
+  "route was flooded here",
+  "Route ditch",
+  "B 1.5 1.5 50",
+  "--------",
+  "-----|----|----|----|----|----|----|----|----",
+  "Windy | 5 Bft",
+  "#3 | 1.5 | 1.5 | 50",
+  concat(["Caf", [0xe9], " closed"]),
+]
+
+test "a stray line is named wherever it stands, with how a remark starts" {
+  expect mistake_in(correct_lines.join("\n")) == "none"
+  has_second = each(false, true)
+  for stray in stray_lines {
+    for at in 0..=correct_lines.size {
+      var lines = correct_lines.map(line => copy line.bytes)
+      lines.insert(at, stray)
+      if has_second { lines.insert(at + 1, copy "More of the same.".bytes) }
+      mistake = mistake_in(lines.join(['\n']))
+      expect mistake.starts_with("b:{at + 1}: ") and mistake.contains("#")
+    }
+  }
 }
