@@ -78,6 +78,9 @@ None.
   leads to nothing or in a circle.
 - An unknown or ambiguous point, a name that two routes or two marks share, and routes that depend on
   each other in a circle are mistakes, which stop the whole run. So is a folder with no books.
+- A route runs to the next line of the form `route NAME` or `route NAME tolerance MM`. Any other line
+  without a bar is a stray, and so is one that's ruled with dashes. Even a remark such as
+  `route closed` has that form, so without its `#` it does end a route.
 - Each file's first mistake is reported. Once all can be read, so is every mistake in the names.
 - The report lists a route after those that it depends on. Its last line counts a route with both
   flags as not updated, and counts a low crest point once for each row that gives its design height.

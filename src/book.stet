@@ -36,6 +36,9 @@ const default_tolerance: Tolerance = 120
 
 const sight_prefix = "IS "
 
+// A line that isn't a row may have been meant as a remark, even if it has a bar.
+const remark_hint = "a remark starts with #"
+
 // The remark comes after these. It's last so that it may contain anything, even a |.
 pub const headings: List<Text> = [
   "point", "back", "fore", "distance", "design", "corr mm", "height", "note",
@@ -209,8 +212,9 @@ pub fn parse(file: Str, contents: [u8]) -> List<Route> {
       }
     }
 
+    // Only a title ends a route, so that a stray line can't cut one short.
     var next = first + 1
-    while next < lines.size and is_row(lines[next]) { next += 1 }
+    while next < lines.size and not has_title_form(lines[next]) { next += 1 }
     route = parse_route(lines[first], lines[first + 1..next])
     proof table_is_in_book(route, lines, first, next, file, contents)
     routes.push(route)
@@ -226,7 +230,17 @@ pub fn parse(file: Str, contents: [u8]) -> List<Route> {
   routes
 }
 
-fn is_row(line: Line) -> Bool { line.bytes.has('|') }
+fn has_title_form(line: Line) -> Bool {
+  not line.bytes.has('|')
+    and line.bytes.utf8_lossy().words().list() is ["route", _] | ["route", _, "tolerance", _]
+}
+
+// Whether a line can be a heading or a row. One that's ruled with dashes can't, even with bars.
+fn fits_table(line: Line) -> Bool {
+  line.bytes.has('|')
+    and not (line.bytes.all(byte => byte is '-' | '=' | '+' | ':' | '|' or byte.is_space())
+      and line.bytes.any(byte => byte is '-' | '='))
+}
 
 fn parse_route(title: Line, table: [Line]) -> Route {
   claim if succeeds { result.place == title.place and not title.bytes.has('|') }
@@ -235,8 +249,11 @@ fn parse_route(title: Line, table: [Line]) -> Route {
 
   (name, tolerance) = parse_title(title)
   heading = table.first() else fail title.place.mistake("the route {name} has no table")
+  if not fits_table(heading) { fail stray(heading) }
   if heading.cells(headings.size) != headings or not has_every_column(heading) {
-    fail heading.place.mistake("expected the heading \"{headings.join(" | ")} | remark\"")
+    fail heading.place.mistake(
+      "expected the heading \"{headings.join(" | ")} | remark\"; {remark_hint}"
+    )
   }
 
   rows = table[1..].map(line => split_row(line))
@@ -293,11 +310,11 @@ fn parse_title(title: Line) -> (Text, Tolerance) {
     is_title(title.bytes, result.0, result.1) and not title.bytes.has('|')
   }
 
-  if is_row(title) {
-    fail title.place.mistake("a line \"route NAME\" has to come before a table")
+  if title.bytes.has('|') {
+    fail title.place.mistake("a line \"route NAME\" has to come before a table; {remark_hint}")
   }
 
-  text = title.text()
+  text = title.bytes.trim().utf8() else fail stray(title)
   (name, tolerance) = match text.words().list() {
     ["route", word] => (word, default_tolerance)
     ["route", word, "tolerance", number] => (
@@ -305,9 +322,7 @@ fn parse_title(title: Line) -> (Text, Tolerance) {
       units.read_tolerance(number)
         else fail misread(title.place, "tolerance", number, units.tolerance_form),
     )
-    else => fail title.place.mistake(
-      "expected \"route NAME\", \"route NAME tolerance MM\", a row, or a remark that starts with #"
-    )
+    else => fail stray(title)
   }
 
   text_file.check_name(title.place, name)
@@ -323,9 +338,10 @@ fn has_every_column(line: Line) -> Bool {
 fn split_row(line: Line) -> Row {
   claim if succeeds { result.is_split_from(line) }
 
+  if not fits_table(line) { fail stray(line) }
   if not has_every_column(line) {
     fail line.place.mistake(
-      "a row needs {headings.size} bars (|), even if its last cells are empty"
+      "a row needs {headings.size} bars (|), even if its last cells are empty; {remark_hint}"
     )
   }
 
@@ -430,6 +446,16 @@ fn parse_old_height(row: Row) -> Written? {
   }
 
   fail misplaced(row.place, "height", row.height)
+}
+
+fn stray(line: Line) -> text_file.Mistake {
+  line.place.mistake(
+    if line.bytes.utf8() is none {
+      "everything but a remark has to be UTF-8; {remark_hint}"
+    } else {
+      "expected \"route NAME\", \"route NAME tolerance MM\", a row, or a remark that starts with #"
+    }
+  )
 }
 
 fn misread(place: Place, what: Str, cell: Str, form: Str) -> text_file.Mistake {

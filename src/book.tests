@@ -51,7 +51,8 @@ test "a book's routes are read around its remarks" {
 test "a book may have no routes yet" { expect parse("b", each("", "# planned\n")).is_empty() }
 
 test "a mistake in a book's outline is reported with its line" {
-  expect mistake_in(heading) == "b:1: a line \"route NAME\" has to come before a table"
+  expect mistake_in(heading)
+    == "b:1: a line \"route NAME\" has to come before a table; a remark starts with #"
   expect mistake_in(each("rain", "route", "route a b", "route a tolerence 3"))
     .starts_with("b:1: expected \"route NAME\"")
   expect mistake_in("route a tolerance -1").starts_with("b:1: the tolerance \"-1\" isn't")

@@ -83,8 +83,6 @@ pub fn data_lines(file: Str, contents: [u8]) -> List<Line> {
   lines
 }
 
-pub fn Line.text(self) -> Text { @decode(@bytes.trim()) }
-
 // Returns the first `count` cells, trimmed, or fewer if the line has fewer. The rest is a remark.
 pub fn Line.cells(self, count: Size) -> List<Text> {
   claim if succeeds {
