@@ -936,3 +936,30 @@ test "a stray line is named, and not the correct line before it" with scenarios 
     expect_refusal("crest.book:{line}: {stray}")
   })
 }
+
+fn misread(what: Str, cell: Str) -> Text {
+  "the {what} \"{cell}\" isn't a number of meters such as 1.523, with up to 4 decimals, "
+    + "within 100 km of 0"
+}
+
+test "of two mistakes in a book, the earlier is named" with scenarios {
+  with_example(() => {
+    edit_file("north.book", "0.812", "0,812")
+    edit_file("north.book", "0.830", "0,830")
+    expect_refusal("north.book:5: {misread("back reading", "0,812")}")
+  })
+
+  with_crest(() => {
+    edit_file("crest.book", "1.200", "1,200")
+    edit_file("crest.book", "1.848 | 100 |  |  |  |  |", "1.848 | 100")
+    expect_refusal("crest.book:5: {misread("back reading", "1,200")}")
+  })
+}
+
+test "of two mistakes in the marks, the earlier is named" with scenarios {
+  with_crest(() => {
+    height = each("1,5", "2,0000")
+    write_file("dike/marks.txt", "A | {height}\n#3 | 2.0\nB | 2.5000\n")
+    expect_refusal("marks.txt:1: {misread("height", height)}")
+  })
+}
