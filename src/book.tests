@@ -184,3 +184,85 @@ test "a stray line is named wherever it stands, with how a remark starts" {
     }
   }
 }
+
+// Each of these is a mistake when it takes the place of that one of the correct lines.
+const faults: List<(Int, Text)> = [
+  (1, "Windy here."),
+  (1, "# North\rdike"),
+  (2, "route crest tolerance 5,0"),
+  (2, "route cr\u{ad}est"),
+  (3, "point|fore|back|distance|design|corr mm|height|note|remark"),
+  (4, "A|1,5|||||||"),
+  (4, "A||||||||"),
+  (4, "A|1.5|1.5||||||"),
+  (4, "A|1.5"),
+  (5, "K||IS 1,4||||||"),
+  (5, "K|1.5|IS 1.4||||||"),
+  (5, "#3||IS 1.4||||||"),
+  (6, "P|1,5|1.5|50|3.4||||"),
+  (6, "P||1.5|50|3.4||||"),
+  (6, "P @ spur|1.5|1.5|50|3.4||||"),
+  (6, "P @ spur||1.5|50|3.4||||"),
+  (6, "P|1.5|1.5|50|3,4||||"),
+  (7, "Windy here."),
+  (7, "-----|-----"),
+  (7, "# Rain\rfrom here"),
+  (8, "Q||1.5|50|||||"),
+  (8, "Q|1.5||50|||||"),
+  (8, "Q|1.5|1.5|0|||||"),
+  (8, "Q|1.5|1.5|50"),
+  (8, "#Q|1.5|1.5|50|||||"),
+  (9, "L||IS 1.4|||||muddy|"),
+  (9, "L\u{a0}||IS 1.4||||||"),
+  (10, "R|1.5|1.5|50|||||"),
+  (10, "R||IS 1.5||||||"),
+  (10, "R||1,5|50|||||"),
+  (10, "R||1.5|50"),
+  (10, "R||1.5|50|||||\r# CR"),
+  (11, "route spur tolerance -1"),
+  (12, "point|back"),
+  (13, "|1.5|||||||"),
+  (13, "P|1,5|||||||"),
+  (14, "A||1.5|50||3.5|||"),
+  (14, "A||1.5"),
+]
+
+fn mistake_with(chosen: [(Int, Text)]) -> Text {
+  var lines = copy correct_lines
+  for (number, line) in chosen { lines[number - 1] = line }
+  mistake_in(lines.join("\n"))
+}
+
+// With a sight in its last row, the route might as well end at the turning point before.
+fn hides(later: (Int, Text), earlier: (Int, Text)) -> Bool {
+  later.1 == "R||IS 1.5||||||" and earlier.1 == "Q||1.5|50|||||"
+}
+
+test "of any two mistakes, the earlier is named just as it would be alone" {
+  for earlier in faults {
+    alone = mistake_with([earlier])
+    expect alone.starts_with("b:{earlier.0}: ")
+    for later in faults {
+      if later.0 <= earlier.0 { continue }
+      expect mistake_with([earlier, later])
+        == if hides(later, earlier) { mistake_with([later]) } else { alone }
+    }
+  }
+}
+
+test "a route with one point is named before any mistake in its table" {
+  table = each(
+    "{heading}\nA|1,5|||||||",
+    "{heading}\nA|1.5",
+    "{heading.replace("back|fore", "fore|back")}\nA|1.5|||||||",
+    "A|1.5|||||||",
+  )
+  expect mistake_in("route r\n{table}") == "b:1: the route r needs at least two points"
+  expect mistake_in("route r\nA|1.5|||||||\nB||1.5|50|||||")
+    .starts_with("b:2: expected the heading")
+}
+
+test "a route's last row isn't blamed for a line that shouldn't follow it" {
+  extra = each(heading, "||||||||", "K||IS 1||||||", "C|1.5|||||||", "# old\rC||1|5|||||")
+  expect mistake_in(route("r", ["A|1", "B @ s||1|5"]) + extra).starts_with("b:5: ")
+}

@@ -25,3 +25,24 @@ test "a line can't hide in a remark" {
   expect mistake_in("# heights\rA | 1\r").contains("not CR alone")
   expect mistake_in("#3 | 1").contains("a name can't start with #")
 }
+
+test "of any two mistakes, the earlier is named just as it would be alone" {
+  faults: List<List<u8>> = [
+    "B | 1,5",
+    "B 1",
+    " | 1",
+    "A | 2",
+    "B\u{a0} | 1",
+    "#3 | 2.0",
+    "# old\rB | 1",
+    "B | 1\rC | 2",
+    concat([[0xe9], " | 1"]),
+  ]
+  for earlier in faults {
+    alone = mistake_in(concat(["A | 1\n", earlier]))
+    expect alone.starts_with("marks.txt:2: ")
+    for later in faults {
+      expect mistake_in(concat(["A | 1\n", earlier, "\n", later])) == alone
+    }
+  }
+}

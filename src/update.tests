@@ -10,6 +10,14 @@ fn plan_for(official: Str, books: [List<u8>]) -> Plan {
   plan(official, List.filled_by(books.size, at => BookFile { name: "b{at}", contents: books[at] }))
 }
 
+fn mistakes_in(official: Str, books: [Text]) -> List<Text> {
+  _ = plan_for(official, books.map(book => copy book.bytes)) catch Mistakes(found) {
+    return found.all.map(mistake => "{mistake}")
+  }
+
+  []
+}
+
 test "a first run fills in the heights, and a second changes nothing" {
   first = plan_for("A|0\nB|0.002", new_books())
   expect first.report.to_lines() == [
@@ -165,11 +173,7 @@ fn mistakes_with_name(name: Str, place: NamePlace) -> List<Text> {
     "A",
   ])
   official = "A|0\n{if place is :mark { name } else { "B" }}|0"
-  _ = plan_for(official, [copy (first + second).bytes]) catch Mistakes(found) {
-    return found.all.map(mistake => "{mistake}")
-  }
-
-  []
+  mistakes_in(official, [first + second])
 }
 
 test "an unseen character is refused wherever it stands in any name, and those near it aren't" {
@@ -203,4 +207,17 @@ test "any other character that can be printed may be in a name, but for @" {
     is_unseen = unseen_ranges.any(((low, high)) => low <= code <= high)
     expect is_refused == (is_unseen or char == '@' or char.is_unsafe_to_print())
   }
+}
+
+test "two routes of one name in a book count among the mistakes that it shows by itself" {
+  sound = flat_route("r", ["A", "A"])
+  faulty = sound.replace("50", "5,0")
+  repeat = "b0:5: there's already a route r, at b0:1"
+  expect mistakes_in("A|0", [sound + faulty]) == [repeat]
+  expect mistakes_in("A|0", [faulty + sound]).map(mistake => mistake.first_bytes(5)) == ["b0:4:"]
+  expect mistakes_in("A", [sound + sound])
+    == ["marks.txt:1: expected a mark's name, a | and its height", repeat]
+
+  // By itself, it doesn't keep the other names from being checked.
+  expect mistakes_in("A|0", [sound + sound, flat_route("s", ["A", "X"])]).size == 2
 }
