@@ -26,6 +26,8 @@ None.
 14. `--list` changes no file, and a run without it is as it was before there was a list.
 15. A book that can't be saved stays untouched, is never reported as updated, and never gives exit
     code 0 or 1. If it's read-only or busy, it holds up no other book.
+16. A refusal names each file's first mistake: of those that the file shows by itself, the one on the
+    earliest line. A stray line never gets a correct row blamed.
 
 ## Other rules
 - A route outside tolerance gets new heights itself, so that its crest points are still compared
@@ -81,7 +83,12 @@ None.
 - A route runs to the next line of the form `route NAME` or `route NAME tolerance MM`. Any other line
   without a bar is a stray, and so is one that's ruled with dashes. Even a remark such as
   `route closed` has that form, so without its `#` it does end a route.
-- Each file's first mistake is reported. Once all can be read, so is every mistake in the names.
+- A route's name that's used twice in one book is a mistake that the book shows by itself (rule 16).
+  An end that's unknown, ambiguous or in a circle isn't, since that's judged against the whole folder.
+  Once all the files can be read, every mistake in the names is reported.
+- A line is named only if it's wrong however the later ones are mended. So a row with no back reading
+  counts as a mistake only if a later turning point shows that its route goes on. Just before a stray
+  line, no row is judged as a route's last, and a table with a stray line isn't called too short.
 - The report lists a route after those that it depends on. Its last line counts a route with both
   flags as not updated, and counts a low crest point once for each row that gives its design height.
 - A second run on the same folder waits for the first.

@@ -204,6 +204,7 @@ that the check permits just that, and that whatever is saved meets it.
 - That a row with too few bars, or a point named `#3`, is refused and not passed over.
 - The other mistakes that are refused, such as a wrong heading, a turning point on an official mark,
   a sight with a distance or an unseen character in a name.
+- That a refusal names each file's first mistake, and a stray line in place of the rows around it.
 - That changing a sight changes no other row in any book, over a whole run. The proofs cover one
   route at a time.
 - Which way a tie is rounded, the heading's three cells, and how the columns line up.

@@ -193,7 +193,7 @@ pub spec fn are_read_from(routes: [Route], file: Str, contents: [u8]) -> Bool {
     and cover_rows(routes, contents)
 }
 
-// Fails at the first mistake.
+// Fails at the mistake on the earliest line, so each line is judged in full before the next.
 pub fn parse(file: Str, contents: [u8]) -> List<Route> {
   claim if succeeds { are_read_from(result, file, contents) }
 
@@ -214,7 +214,7 @@ pub fn parse(file: Str, contents: [u8]) -> List<Route> {
 
     // Only a title ends a route, so that a stray line can't cut one short.
     var next = first + 1
-    while next < lines.size and not has_title_form(lines[next]) { next += 1 }
+    while next < lines.size and name_in_title(lines[next]) is none { next += 1 }
     route = parse_route(lines[first], lines[first + 1..next])
     proof table_is_in_book(route, lines, first, next, file, contents)
     routes.push(route)
@@ -230,61 +230,103 @@ pub fn parse(file: Str, contents: [u8]) -> List<Route> {
   routes
 }
 
-fn has_title_form(line: Line) -> Bool {
-  not line.bytes.has('|')
-    and line.bytes.utf8_lossy().words().list() is ["route", _] | ["route", _, "tolerance", _]
+// Finds the first title that has the name of an earlier one, even in a book that can't be parsed.
+pub fn find_repeated_route(file: Str, contents: [u8]) -> text_file.Mistake? {
+  var first_uses = Map<Text, Place>()
+  for line in text_file.data_lines(file, contents) {
+    name = name_in_title(line) else continue
+    if first_uses.get(name) is some(first) { return repeated_route(line.place, name, first) }
+    first_uses[name] = line.place
+  }
+
+  none
+}
+
+pub fn repeated_route(place: Place, name: Str, first: Place) -> text_file.Mistake {
+  place.mistake("there's already a route {name}, at {first}")
+}
+
+// Returns the NAME of a line that has the form of a title, even if there's a mistake in it.
+fn name_in_title(line: Line) -> Text? {
+  if line.bytes.has('|') { return none }
+  match line.bytes.utf8_lossy().words().list() {
+    ["route", name] | ["route", name, "tolerance", _] => name
+    else => none
+  }
 }
 
 // Whether a line can be a heading or a row. One that's ruled with dashes can't, even with bars.
 fn fits_table(line: Line) -> Bool {
   line.bytes.has('|')
+    and not line.bytes.trim().starts_with("#")
     and not (line.bytes.all(byte => byte is '-' | '=' | '+' | ':' | '|' or byte.is_space())
       and line.bytes.any(byte => byte is '-' | '='))
+}
+
+// A cell of a line that hasn't been judged yet, and so may have any mistake.
+fn peek(line: Line, column: Size) -> [u8] { (line.bytes.split('|').get(column) else []).trim() }
+
+fn has_number(line: Line, column: Size) -> Bool { peek(line, column).any(byte => byte.is_digit()) }
+
+// Whether a table has fewer than two points, however its lines are mended.
+fn is_too_short(table: [Line]) -> Bool {
+  lacks_heading = table.first() is some(line) and has_number(line, 1)
+  table.size < (if lacks_heading { 2 } else { 3 })
+    and table.all(line => fits_table(line) and not line.has_lone_cr())
+}
+
+// Whether the next turning point ends a leg. If it doesn't, or there's none, a misplaced line may
+// be all that keeps the row above from being its route's last.
+fn goes_on(below: [Line]) -> Bool {
+  for line in below {
+    if not fits_table(line) or peek(line, 2).starts_with(sight_prefix) { continue }
+    if has_number(line, 2) or has_number(line, 3) { return true }
+    if has_every_column(line) { return false }
+  }
+
+  false
 }
 
 fn parse_route(title: Line, table: [Line]) -> Route {
   claim if succeeds { result.place == title.place and not title.bytes.has('|') }
   claim if succeeds { is_title(title.bytes, result.name, result.tolerance) }
-  claim if succeeds { is_table_of(result, table) }
+  claim if succeeds {
+    not layout.is_remark(title.bytes) and is_table_of(result, table)
+  }
 
   (name, tolerance) = parse_title(title)
   heading = table.first() else fail title.place.mistake("the route {name} has no table")
-  if not fits_table(heading) { fail stray(heading) }
-  if heading.cells(headings.size) != headings or not has_every_column(heading) {
-    fail heading.place.mistake(
-      "expected the heading \"{headings.join(" | ")} | remark\"; {remark_hint}"
-    )
-  }
-
-  rows = table[1..].map(line => split_row(line))
-  prove every at, row in rows { row.is_split_from(table[at + 1]) }
-  if rows.size < 2 {
+  if is_too_short(table) {
     fail title.place.mistake("the route {name} needs at least two points")
   }
 
-  var points = List<Point>(), legs = List<Leg>(), leg_start = 0
-  for at, row in rows {
+  check_heading(heading)
+
+  // `back` is the reading on the latest turning point.
+  var points = List<Point>(), legs = List<Leg>(), back: Level? = none
+  for at, line in table[1..] {
     invariant points.size == at and legs.size <= max(at - 1, 0)
     invariant count_legs(points)
-    invariant if at == 0 {
-      leg_start == 0
-    } else {
-      0 <= leg_start < at
-        and points[at - 1].legs_before == legs.size
-        and (every done, point in points {
-          point.legs_before <= legs.size
-            and (point.sight is none and point.legs_before == legs.size) == (done == leg_start)
-        })
+    invariant at == 0 or points[at - 1].legs_before == legs.size
+    invariant every done, point in points {
+      point.legs_before <= legs.size
+        and if point.sight is none and point.legs_before == legs.size and back is not none {
+          units.read_level(text_in(table[done + 1].bytes, 1)) == back
+        }
     }
 
     invariant every done, point in points {
-      point.place == table[done + 1].place and is_point_in(point, table[done + 1].bytes)
+      point.place == table[done + 1].place
+        and layout.is_row(table[done + 1].bytes)
+        and is_point_in(point, table[done + 1].bytes)
     }
 
     invariant every done, point in points { has_readings_of(legs, point, table[done + 1].bytes) }
 
+    row = split_row(line)
+    below = table[at + 2..]
     is_first = at == 0
-    is_last = at == rows.size - 1
+    is_last = below.is_empty()
     sight = parse_sight(row, is_end: is_first or is_last)
     if is_first and not (row.fore.is_empty() and row.distance.is_empty()) {
       fail row.place.mistake("a route's first point has no fore reading and no distance")
@@ -294,15 +336,29 @@ fn parse_route(title: Line, table: [Line]) -> Route {
       fail row.place.mistake("a route's last point has no back reading")
     }
 
-    if not is_first and sight is none {
-      legs.push(parse_leg(rows[leg_start], row))
-      leg_start = at
+    // If there are lines below such a row, one of them is the mistake.
+    is_closing = not is_first and sight is none and row.back.is_empty() and not goes_on(below)
+    if sight is none {
+      if not is_first { legs.push(parse_leg(back, row)) }
+      back = if is_closing { none } else { parse_level(row.place, "back reading", row.back) }
     }
 
-    points.push(parse_point(row, sight, legs_before: legs.size, is_end: is_first or is_last))
+    points.push(parse_point(row, sight, legs_before: legs.size, is_end: is_first or is_closing))
   }
 
   Route { place: title.place, name, tolerance, heading_line: heading.place.line, points, legs }
+}
+
+fn check_heading(line: Line) {
+  claim if succeeds { layout.is_row(line.bytes) }
+
+  line.check()
+  if not fits_table(line) { fail stray(line) }
+  if line.cells(headings.size) != headings or not has_every_column(line) {
+    fail line.place.mistake(
+      "expected the heading \"{headings.join(" | ")} | remark\"; {remark_hint}"
+    )
+  }
 }
 
 fn parse_title(title: Line) -> (Text, Tolerance) {
@@ -310,6 +366,7 @@ fn parse_title(title: Line) -> (Text, Tolerance) {
     is_title(title.bytes, result.0, result.1) and not title.bytes.has('|')
   }
 
+  title.check()
   if title.bytes.has('|') {
     fail title.place.mistake("a line \"route NAME\" has to come before a table; {remark_hint}")
   }
@@ -338,6 +395,7 @@ fn has_every_column(line: Line) -> Bool {
 fn split_row(line: Line) -> Row {
   claim if succeeds { result.is_split_from(line) }
 
+  line.check()
   if not fits_table(line) { fail stray(line) }
   if not has_every_column(line) {
     fail line.place.mistake(
@@ -351,13 +409,11 @@ fn split_row(line: Line) -> Row {
   Row { place: line.place, point, back, fore, distance, design, correction, height, note }
 }
 
-fn parse_leg(from: Row, to: Row) -> Leg {
-  Leg {
-    back: parse_level(from.place, "back reading", from.back),
-    fore: parse_level(to.place, "fore reading", to.fore),
-    distance: units.read_distance(to.distance)
-      else fail misread(to.place, "distance", to.distance, units.distance_form),
-  }
+fn parse_leg(back: Level?, to: Row) -> Leg {
+  fore = parse_level(to.place, "fore reading", to.fore)
+  distance = units.read_distance(to.distance)
+    else fail misread(to.place, "distance", to.distance, units.distance_form)
+  Leg { back: back else panic("a route that goes on has a back reading"), fore, distance }
 }
 
 // Returns the row's reading if it's an intermediate sight.

@@ -57,11 +57,13 @@ test "a mistake in a book's outline is reported with its line" {
     .starts_with("b:1: expected \"route NAME\"")
   expect mistake_in("route a tolerance -1").starts_with("b:1: the tolerance \"-1\" isn't")
   expect mistake_in("route a") == "b:1: the route a has no table"
-  expect mistake_in("route a\n{heading.replace("back|fore", "fore|back")}")
+  rows = "A|1|||||||\nB||1|5|||||"
+  expect mistake_in("route a\n{heading.replace("back|fore", "fore|back")}\n{rows}")
     .starts_with("b:2: expected the heading")
-  expect mistake_in("route a\n{heading.replace("|remark", "")}")
+  expect mistake_in("route a\n{heading.replace("|remark", "")}\n{rows}")
     .starts_with("b:2: expected the heading")
-  expect mistake_in("route a\n{heading}\nA|1||||||").starts_with("b:3: a row needs 8 bars")
+  expect mistake_in("route a\n{heading}\nA|1||||||\nB||1|5|||||")
+    .starts_with("b:3: a row needs 8 bars")
   expect mistake_in_rows(["A|1"]) == "b:1: the route r needs at least two points"
 }
 
@@ -205,6 +207,7 @@ const faults: List<(Int, Text)> = [
   (6, "P @ spur||1.5|50|3.4||||"),
   (6, "P|1.5|1.5|50|3,4||||"),
   (7, "Windy here."),
+  (7, "Windy | 5 Bft"),
   (7, "-----|-----"),
   (7, "# Rain\rfrom here"),
   (8, "Q||1.5|50|||||"),

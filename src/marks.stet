@@ -41,6 +41,7 @@ pub fn parse(contents: [u8]) -> Marks {
       any name, height in marks { gives(lines[done].bytes, name, height) }
     }
 
+    line.check()
     cells = line.cells(2)
     [name, height] =
       cells else fail line.place.mistake("expected a mark's name, a | and its height")

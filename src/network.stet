@@ -148,7 +148,7 @@ fn naming_mistakes(official: Marks, routes: [Route]) -> List<Mistake> {
     invariant every done in 0..at { first_uses.has(routes[done].name) }
 
     if first_uses.get(route.name) is some(first) {
-      mistakes.push(route.place.mistake("there's already a route {route.name}, at {first}"))
+      mistakes.push(book.repeated_route(route.place, route.name, first))
     } else {
       first_uses[route.name] = route.place
     }

@@ -22,20 +22,20 @@ pub data Line { place: Place, bytes: [u8] }
 
 const byte_order_mark: [u8] = [0xef, 0xbb, 0xbf]
 
-// Each of these is a line of the file that's neither blank nor a remark, and they're in order.
+// Each of these is a line of the file that isn't blank, and they're in order.
 pub spec fn are_lines_of(lines: [Line], file: Str, contents: [u8]) -> Bool {
   (every line in lines {
     line.place.file == file
       and 1 <= line.place.line <= layout.lines(contents).size
       and line.bytes == layout.line_at(contents, line.place.line)
-      and layout.has_data(line.bytes)
+      and line.bytes.trim().size > 0
   })
     and every later in 0..lines.size {
       every earlier in 0..later { lines[earlier].place.line < lines[later].place.line }
     }
 }
 
-// No such line is left out, among the file's first `count`.
+// Only blank lines and remarks are left out, among the file's first `count`.
 pub spec fn has_all_data(lines: [Line], contents: [u8], count: Int) -> Bool {
   every number in 1..count + 1 {
     if layout.has_data(layout.line_at(contents, number)) {
@@ -44,10 +44,11 @@ pub spec fn has_all_data(lines: [Line], contents: [u8], count: Int) -> Bool {
   }
 }
 
-// Returns the lines that are neither blank nor remarks.
+// Returns the lines that are neither blank nor plain remarks. It judges none of them, so that a
+// reader which calls `check` on each in its turn meets the mistakes in order.
 pub fn data_lines(file: Str, contents: [u8]) -> List<Line> {
-  claim if succeeds { are_lines_of(result, file, contents) }
-  claim if succeeds { has_all_data(result, contents, layout.lines(contents).size) }
+  claim are_lines_of(result, file, contents)
+  claim has_all_data(result, contents, layout.lines(contents).size)
 
   var lines = List<Line>()
   for index, whole_line in contents.split('\n').list() {
@@ -62,25 +63,37 @@ pub fn data_lines(file: Str, contents: [u8]) -> List<Line> {
     }
 
     bytes = unmarked.trim()
-
-    // An editor would show a new line there, which would be taken for part of a remark.
-    if bytes.has('\r') {
-      fail place.mistake("lines have to end with LF or CR LF, not CR alone")
-    }
-
-    // A point called "#3" mustn't drop out of its route unnoticed.
-    if bytes is ['#', next, ..] and not next.is_space() and bytes.has('|') {
-      fail place.mistake(
-        "a name can't start with #; to make this line a remark, add a space after the #"
-      )
-    }
-
-    if not bytes.is_empty() and not bytes.starts_with("#") {
+    if not bytes.is_empty() and not is_plain_remark(bytes) {
       lines.push(Line { place, bytes: unmarked })
     }
   }
 
   lines
+}
+
+// Whether a trimmed line is a remark that can't be hiding a row.
+fn is_plain_remark(bytes: [u8]) -> Bool {
+  // A point called "#3" mustn't drop out of its route unnoticed.
+  is_like_row = bytes is ['#', next, ..] and not next.is_space() and bytes.has('|')
+  bytes.starts_with("#") and not is_like_row and not bytes.has('\r')
+}
+
+// An editor would show a new line there, which could be taken for part of a remark.
+pub fn Line.has_lone_cr(self) -> Bool { @bytes.trim().has('\r') }
+
+// Refuses a line that's neither plain data nor a plain remark.
+pub fn Line.check(self) {
+  claim if succeeds { not layout.is_remark(@bytes) }
+
+  if @has_lone_cr() {
+    fail @place.mistake("lines have to end with LF or CR LF, not CR alone")
+  }
+
+  if @bytes.trim().starts_with("#") {
+    fail @place.mistake(
+      "a name can't start with #; to make this line a remark, add a space after the #"
+    )
+  }
 }
 
 // Returns the first `count` cells, trimmed, or fewer if the line has fewer. The rest is a remark.

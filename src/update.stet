@@ -218,6 +218,17 @@ fn parse_files(marks_file: [u8], books: [BookFile]) -> Files {
     bounds.push(routes.size)
   }
 
-  if not mistakes.is_empty() { fail Mistakes { all: mistakes } }
+  if not mistakes.is_empty() {
+    // The routes won't be linked, which is where a name that's used twice would come to light.
+    repeats = books.filter_map(file => book.find_repeated_route(file.name, file.contents))
+    fail Mistakes { all: first_of_each_file(mistakes + repeats) }
+  }
+
   Files { official, routes, bounds }
+}
+
+fn first_of_each_file(mistakes: [Mistake]) -> List<Mistake> {
+  mistakes
+    .group_by(mistake => mistake.place.file)
+    .map((_, own) => own.min_by(mistake => mistake.place.line) else panic("no group is empty"))
 }

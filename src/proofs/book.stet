@@ -3,7 +3,7 @@ part of book
 
 spec fn Row.is_split_from(self, line: Line) -> Bool {
   @place == line.place
-    and layout.cells(line.bytes).size > 8
+    and layout.is_row(line.bytes)
     and @point == layout.cell(line.bytes, 0)
     and @back == text_in(line.bytes, 1)
     and @fore == text_in(line.bytes, 2)
@@ -17,7 +17,7 @@ spec fn Row.is_split_from(self, line: Line) -> Bool {
 spec fn is_table_of(route: Route, table: [Line]) -> Bool {
   table.size == route.points.size + 1
     and route.heading_line == table[0].place.line
-    and (every line in table { layout.cells(line.bytes).size > 8 })
+    and (every line in table { layout.is_row(line.bytes) })
     and route.is_joined_by_legs()
     and every at, point in route.points {
       point.place == table[at + 1].place
@@ -36,6 +36,7 @@ proof fn table_is_in_book(
 ) {
   require 0 <= first < next <= lines.size, text_file.are_lines_of(lines, file, contents)
   require text_file.has_all_data(lines, contents, layout.lines(contents).size)
+  require not layout.is_remark(lines[first].bytes)
   require is_title(lines[first].bytes, route.name, route.tolerance)
   require route.place == lines[first].place, is_table_of(route, lines[first + 1..next])
   claim is_read_from(route, file, contents)
