@@ -27,7 +27,7 @@ None.
 15. A book that can't be saved stays untouched, is never reported as updated, and never gives exit
     code 0 or 1. If it's read-only or busy, it holds up no other book.
 16. A refusal names each file's first mistake: of those that the file shows by itself, the one on the
-    earliest line. A stray line never gets a correct row blamed.
+    earliest line. No route is judged as if it ended at a stray line.
 
 ## Other rules
 - A route outside tolerance gets new heights itself, so that its crest points are still compared
@@ -81,8 +81,8 @@ None.
 - An unknown or ambiguous point, a name that two routes or two marks share, and routes that depend on
   each other in a circle are mistakes, which stop the whole run. So is a folder with no books.
 - A route runs to the next line of the form `route NAME` or `route NAME tolerance MM`. Any other line
-  without a bar is a stray, and so is one that's ruled with dashes. Even a remark such as
-  `route closed` has that form, so without its `#` it does end a route.
+  without a bar is a stray, and so is one that's ruled with dashes. A line of that form, such as
+  `route closed`, is a stray only if a row with a fore reading comes next.
 - A route's name that's used twice in one book is a mistake that the book shows by itself (rule 16).
   An end that's unknown, ambiguous or in a circle isn't, since that's judged against the whole folder.
   Once all the files can be read, every mistake in the names is reported.

@@ -214,7 +214,7 @@ pub fn parse(file: Str, contents: [u8]) -> List<Route> {
 
     // Only a title ends a route, so that a stray line can't cut one short.
     var next = first + 1
-    while next < lines.size and name_in_title(lines[next]) is none { next += 1 }
+    while next < lines.size and not starts_route(lines[next..]) { next += 1 }
     route = parse_route(lines[first], lines[first + 1..next])
     proof table_is_in_book(route, lines, first, next, file, contents)
     routes.push(route)
@@ -244,6 +244,16 @@ pub fn find_repeated_route(file: Str, contents: [u8]) -> text_file.Mistake? {
 
 pub fn repeated_route(place: Place, name: Str, first: Place) -> text_file.Mistake {
   place.mistake("there's already a route {name}, at {first}")
+}
+
+// A remark such as "route closed" that has lost its # has a title's form, but a row with a fore
+// reading can't start a table.
+fn starts_route(lines: [Line]) -> Bool {
+  name_in_title(lines[0]) is not none
+    and not (lines.get(1) is some(next)
+      and fits_table(next)
+      and has_every_column(next)
+      and has_number(next, 2))
 }
 
 // Returns the NAME of a line that has the form of a title, even if there's a mistake in it.

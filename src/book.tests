@@ -187,6 +187,13 @@ test "a stray line is named wherever it stands, with how a remark starts" {
   }
 }
 
+test "a stray line between two rows is named even if it has a title's form" {
+  number = each(5, 6, 7, 8, 9, 10, 14)
+  var lines = copy correct_lines
+  lines.insert(number - 1, "route closed")
+  expect mistake_in(lines.join("\n")).starts_with("b:{number}: expected \"route NAME\"")
+}
+
 // Each of these is a mistake when it takes the place of that one of the correct lines.
 const faults: List<(Int, Text)> = [
   (1, "Windy here."),
