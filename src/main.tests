@@ -963,3 +963,17 @@ test "of two mistakes in the marks, the earlier is named" with scenarios {
     expect_refusal("marks.txt:1: {misread("height", height)}")
   })
 }
+
+test "a folder's name may end in /." with scenarios {
+  with_crest(() => {
+    expected = """
+      crest.book:1: route crest: error +2.0 mm, limit 6.0 mm; 5 heights filled in
+      crest.book:4:   K1 is 10.8 mm below design height
+      crest.book:6:   CR-2 is 51.2 mm below design height
+      1 route, 0 out of tolerance, 0 not updated; 2 crest points below design height
+      updated crest.book
+
+      """
+    expect run_command("dike/.") == CommandResult { stdout: expected }
+  })
+}
