@@ -190,6 +190,19 @@ fn list_heights(path: Path) -> Summary {
   Summary { lines: listing.to_lines(), has_flags: listing.has_flags }
 }
 
+// No name can be added to a Path that ends in "/.", so that's left off. It's the same folder.
+fn Options.path(self) -> Path {
+  given = @folder.setting()
+  var steps = given.split_settings("/")
+  while steps.size > 1 and steps[steps.size - 1] == "." { _ = steps.pop() }
+
+  var kept = steps.remove(0)
+  for step in steps { kept = "{kept}/{step}" }
+
+  // Of the root, "/.", nothing is left.
+  if kept.is_empty() { "{given}/" } else { "{kept}" }
+}
+
 fn complain(message: Str) {
   io.print_error("levelbook: {printf.replace_control_chars(message)}")
 }
@@ -221,15 +234,13 @@ fn main() -> u8 {
   claim cli.read<Options> called
   claim before update_books(from, is_dry_run) {
     last cli.read<Options>(_, _, _, _, _) returned given
-      and from == given.folder.path()
+      and from == given.path()
       and is_dry_run == given.dry_run
       and not given.list
   }
 
   claim before list_heights(from) {
-    last cli.read<Options>(_, _, _, _, _) returned given
-      and from == given.folder.path()
-      and given.list
+    last cli.read<Options>(_, _, _, _, _) returned given and from == given.path() and given.list
   }
 
   // After a valid command line, 0 means that the run finished, and flagged no route.
@@ -250,7 +261,7 @@ fn main() -> u8 {
   claim if folder.File.save failed _ { result == 3 }
 
   options = cli.read<Options>("levelbook") catch e { return cli.report(e) }
-  path = options.folder.path()
+  path = options.path()
   summary = {
     if options.list { list_heights(path) } else { update_books(path, options.dry_run) }
   } catch failure {
