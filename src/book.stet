@@ -515,12 +515,12 @@ fn parse_old_height(row: Row) -> Written? {
 }
 
 fn stray(line: Line) -> text_file.Mistake {
-  line.place.mistake(
-    if line.bytes.utf8() is none {
-      "everything but a remark has to be UTF-8; {remark_hint}"
-    } else {
-      "expected \"route NAME\", \"route NAME tolerance MM\", a row, or a remark that starts with #"
-    }
+  if line.bytes.utf8() is none {
+    return line.place.mistake("everything but a remark has to be UTF-8; {remark_hint}")
+  }
+
+  line.unexpected(
+    "\"route NAME\", \"route NAME tolerance MM\", a row, or a remark that starts with #"
   )
 }
 

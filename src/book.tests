@@ -194,6 +194,13 @@ test "a stray line between two rows is named even if it has a title's form" {
   expect mistake_in(lines.join("\n")).starts_with("b:{number}: expected \"route NAME\"")
 }
 
+test "an unseen character is named if it spoils a title" {
+  (title, code) = each(("\u{feff}route s", "U+FEFF"), ("route s\u{a0}tolerance 5", "U+00A0"))
+  mistake = mistake_in(route("r", ["A|1", "B||1|5"]) + "{title}\n{heading}")
+  expect mistake.starts_with("b:5: expected \"route NAME\"")
+  expect mistake.ends_with("; the line has {code}, which is hard to see")
+}
+
 // Each of these is a mistake when it takes the place of that one of the correct lines.
 const faults: List<(Int, Text)> = [
   (1, "Windy here."),

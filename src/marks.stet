@@ -43,8 +43,7 @@ pub fn parse(contents: [u8]) -> Marks {
 
     line.check()
     cells = line.cells(2)
-    [name, height] =
-      cells else fail line.place.mistake("expected a mark's name, a | and its height")
+    [name, height] = cells else fail line.unexpected("a mark's name, a | and its height")
     text_file.check_name(line.place, name)
     if marks.has(name) { fail line.place.mistake("the mark {name} is listed twice") }
     marks[name] = units.read_level(height)

@@ -46,3 +46,9 @@ test "of any two mistakes, the earlier is named just as it would be alone" {
     }
   }
 }
+
+test "a byte-order mark is named if a joined file starts with a remark" {
+  expect mistake_in("A | 1\n\u{feff}# Revised\nB | 2")
+    == "marks.txt:2: expected a mark's name, a | and its height; "
+      + "the line has U+FEFF, which is hard to see"
+}

@@ -118,12 +118,18 @@ fn Line.decode(self, bytes: [u8]) -> Text {
   bytes.utf8() else fail @place.mistake("everything but a remark has to be UTF-8")
 }
 
+// The mistake of a line that has no known form. With an unseen character, it may look as if it had.
+pub fn Line.unexpected(self, wanted: Str) -> Mistake {
+  unseen = @bytes.utf8_lossy().char_list().filter(is_unseen)
+  hint = if unseen.first() is some(char) { "; the line has {describe_unseen(char)}" } else { "" }
+  @place.mistake("expected {wanted}{hint}")
+}
+
 pub fn check_name(place: Place, name: Str) {
   if name.is_empty() { fail place.mistake("a name is missing") }
   chars = name.char_list()
   if chars.first_where(is_unseen) is some(char) {
-    code = Int(char).hex(4).upper_ascii()
-    fail place.mistake("a name can't contain U+{code}, which is hard to see; type the name again")
+    fail place.mistake("a name can't contain {describe_unseen(char)}; type the name again")
   }
 
   if chars.any(char => char == '@' or char.is_unsafe_to_print()) {
@@ -134,4 +140,8 @@ pub fn check_name(place: Place, name: Str) {
 // These show as a plain space or not at all, so a name that has one looks like another name.
 fn is_unseen(char: Char) -> Bool {
   Int(char) is 0xa0 | 0xad | 0x2000..=0x200f | 0x2028..=0x202f | 0x205f | 0x2060 | 0x3000 | 0xfeff
+}
+
+fn describe_unseen(char: Char) -> Text {
+  "U+{Int(char).hex(4).upper_ascii()}, which is hard to see"
 }
