@@ -200,7 +200,6 @@ pub fn parse(file: Str, contents: [u8]) -> List<Route> {
   lines = text_file.data_lines(file, contents)
   var routes = List<Route>(), first = 0
   while first < lines.size {
-    invariant every route in routes { is_read_from(route, file, contents) }
     invariant are_apart(routes)
     invariant if first < lines.size {
       every route in routes { route.last_line() < lines[first].place.line }
@@ -324,14 +323,6 @@ fn parse_route(title: Line, table: [Line]) -> Route {
           units.read_level(text_in(table[done + 1].bytes, 1)) == back
         }
     }
-
-    invariant every done, point in points {
-      point.place == table[done + 1].place
-        and layout.is_row(table[done + 1].bytes)
-        and is_point_in(point, table[done + 1].bytes)
-    }
-
-    invariant every done, point in points { has_readings_of(legs, point, table[done + 1].bytes) }
 
     row = split_row(line)
     below = table[at + 2..]

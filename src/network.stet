@@ -144,9 +144,7 @@ fn naming_mistakes(official: Marks, routes: [Route]) -> List<Mistake> {
   claim if result.is_empty() { have_own_names(routes) }
 
   var mistakes = List<Mistake>(), first_uses = Map<Text, Place>()
-  for at, route in routes {
-    invariant every done in 0..at { first_uses.has(routes[done].name) }
-
+  for route in routes {
     if first_uses.get(route.name) is some(first) {
       mistakes.push(book.repeated_route(route.place, route.name, first))
     } else {

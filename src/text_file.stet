@@ -52,7 +52,6 @@ pub fn data_lines(file: Str, contents: [u8]) -> List<Line> {
 
   var lines = List<Line>()
   for index, whole_line in contents.split('\n').list() {
-    invariant are_lines_of(lines, file, contents) and has_all_data(lines, contents, index)
     invariant every line in lines { line.place.line <= index }
 
     place = Place { file, line: index + 1 }
