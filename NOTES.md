@@ -63,6 +63,7 @@ None.
   depend on a book that wasn't saved are ahead of it, until it is.
 - If the disk fails just after a book was replaced, the book may show its new heights, but a power cut
   could take them back. So it's named as still needing its change, and the next run makes it last.
+  That's the one exception to rule 15.
 - After a failed save, the exit code is 3 even if the report's reader went away.
 - A book is replaced by a new file, so a hard link to it keeps the old heights.
 - The program's three columns are padded to line up, in the heading too. No other spacing changes.
@@ -80,9 +81,9 @@ None.
   leads to nothing or in a circle.
 - An unknown or ambiguous point, a name that two routes or two marks share, and routes that depend on
   each other in a circle are mistakes, which stop the whole run. So is a folder with no books.
-- A route runs to the next line of the form `route NAME` or `route NAME tolerance MM`. Any other line
-  without a bar is a stray, and so is one that's ruled with dashes. A line of that form, such as
-  `route closed`, is a stray only if a row with a fore reading comes next.
+- A route runs to the next line of the form `route NAME` or `route NAME tolerance MM`. Blank lines and
+  remarks aside, any other line without a bar is a stray, and so is one that's ruled with dashes. A
+  line of that form, such as `route closed`, is a stray only if a row with a fore reading comes next.
 - A route's name that's used twice in one book is a mistake that the book shows by itself (rule 16).
   An end that's unknown, ambiguous or in a circle isn't, since that's judged against the whole folder.
   Once all the files can be read, every mistake in the names is reported.
