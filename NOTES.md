@@ -4,7 +4,8 @@
 None.
 
 ## Rules that must always hold
-1. My raw readings and remarks never change.
+1. My raw readings and remarks never change. The owner accepts one exception: an edit that's saved
+   in the instant before a book is replaced is lost.
 2. The corrections along a route cancel its closing error exactly, in tenths of a millimeter, so the
    route ends on the known height.
 3. Each stretch of a route takes a share of the closing error in proportion to its distance.
@@ -20,80 +21,71 @@ None.
    height or note, in any book. So no survey starts or ends on a sight, and a check flags no route.
 10. In a recalculated route, a sight's height differs from that of the point that ends its stretch by
     exactly the difference of their readings.
-11. A book without sights gets just what it got before there were sights.
-12. What `--list` prints can serve as another folder's `marks.txt`, just as it's printed.
-13. A listed height is the one that a run would enter in that point's row.
-14. `--list` changes no file, and a run without it is as it was before there was a list.
-15. A book that can't be saved stays untouched, is never reported as updated, and never gives exit
-    code 0 or 1. If it's read-only or busy, it holds up no other book.
-16. A refusal names each file's first mistake: of those that the file shows by itself, the one on the
-    earliest line. No route is judged as if it ended at a stray line.
+11. What `--list` prints can serve as another folder's `marks.txt`, just as it's printed.
+12. A listed height is the one that a run would enter in that point's row.
+13. `--list` changes no file.
+14. A book that can't be saved, for whatever reason, stays untouched and is never reported as updated.
+    It holds up no other book, even one that depends on it. The exit code is 3, even if the report's
+    reader went away. The owner accepts one exception to "untouched": if the disk fails just after a
+    book is replaced, it may show its new heights. A power cut could take those back, so it's still
+    named as needing its change, and the next run makes that last.
+15. A refusal names each file's first mistake: of those that the file shows by itself, the one on the
+    earliest line. Those include a route's name that's used twice in one book, but not an end that's
+    unknown, ambiguous or in a circle. No route is judged as if it ended at a stray line.
 
 ## Other rules
-- A route outside tolerance gets new heights itself, so that its crest points are still compared
-  with their design heights.
-- A survey that depends on such a route keeps the heights that it had, even if its other end is a
-  revised mark, and supplies none. Its own closing error isn't judged meanwhile, even if it's a loop,
-  whose error needs no height.
-- An error exactly at the limit is within tolerance.
-- A route may not have a turning point on an official mark, since that mark would have two heights.
-  It has to end there, and another start, or else read the mark as a sight.
-- `IS` is in capitals, and only spaces part it from its reading. Any other spelling is refused.
-- While a route is NOT UPDATED, a sight keeps its numbers even if its reading is changed, and that
-  includes a correction left from a faked turning point. A new row there gets no height, and only
-  the flag `NOT UPDATED`.
+
+### Heights and notes
+- Every run works from the readings, so a corrected reading is followed just as a revised mark is.
+- The running total of the corrections is rounded to the nearest tenth, and a tie to the even one.
+- While a route is `NOT UPDATED`, its closing error isn't judged, even if it's a loop, whose error
+  needs no height. A sight there keeps its numbers even if its reading is changed, including a
+  correction left from when it was a turning point. A new row gets no height, and only the flag
+  `NOT UPDATED`.
 - A check that agrees exactly says `check 0.0 mm`.
-- The program touches nothing outside FOLDER, and can't see what's there. So it refuses a link that
-  leads out, whether to a folder of books or to a photo.
-- Books aren't edited during a run, as README.md warns. That's the one exception to rule 1: an edit
-  that's saved in the instant before a book is replaced is lost. The owner accepts that.
+
+### What the files may hold
 - Numbers are never rounded as they're read. A reading or a height has up to 4 decimals, a distance
-  3 and a tolerance 1. A decimal comma is refused.
+  3 and a tolerance 1.
 - To keep the arithmetic from overflowing, a reading, an official or design height and the distance
   between two points are at most 100 km, and a tolerance at most 1000. A distance is above 0.
   Readings may be negative, as from an inverted staff.
-- The running total of the corrections is rounded to the nearest tenth, and a tie to the even one.
-- Every run recalculates every route, so a corrected reading is followed just as a revised mark is.
-- A book that needs no change isn't rewritten, and `marks.txt` never is.
-- Text in the correction or note column that the program wouldn't have written is refused, and not
-  overwritten. That includes a correction with no height beside it, and a check in a row that isn't
-  a sight, even if it once was. So is anything but a number in the height column. A number there is
-  always replaced, even a design height that has slipped.
-- Every book that needs a change is tried, whatever made another's save fail. So the surveys that
-  depend on a book that wasn't saved are ahead of it, until it is.
-- If the disk fails just after a book was replaced, the book may show its new heights, but a power cut
-  could take them back. So it's named as still needing its change, and the next run makes it last.
-  That's the one exception to rule 15.
-- After a failed save, the exit code is 3 even if the report's reader went away.
-- A book is replaced by a new file, so a hard link to it keeps the old heights.
-- The program's three columns are padded to line up, in the heading too. No other spacing changes.
-- A name is matched exactly, including its case. It's UTF-8, without `|`, `@` or control characters,
-  and a point's doesn't start with `#`. A remark may be in any encoding that extends ASCII.
-- Lines end with LF or CR LF, and keep their ends.
-- Other marks files are reported before any other mistake in the files, and those in subfolders even
-  if FOLDER has no `marks.txt`. A folder that's named `marks.txt` doesn't count as marks.
-- A `Marks.TXT` with no `marks.txt` beside it is FOLDER's own on a disk that ignores capitals. On any
-  other, `marks.txt` is reported as missing.
-- FOLDER's `marks.txt` may not be a link to another marks file, such as `east/marks.txt`.
-- A link is judged by its target's text. One that stays in the folder is passed over even if it leads
-  to nothing. One with a `..` after a name stops the run, since that name may be a link too.
-- A `marks.txt` that's a link can't be followed if any link on its way would stop the run, or if it
-  leads to nothing or in a circle.
-- An unknown or ambiguous point, a name that two routes or two marks share, and routes that depend on
-  each other in a circle are mistakes, which stop the whole run. So is a folder with no books.
+- A name is matched exactly, including its case. It's UTF-8, without `|`, `@` or control characters.
+  A remark may be in any encoding that extends ASCII.
+- Text in the correction or note column that the program wouldn't have written is refused. That
+  includes a correction with no height beside it, and a check in a row that isn't a sight, even if it
+  once was. So is anything but a number in the height column.
+- Lines end with LF or CR LF.
 - A route runs to the next line of the form `route NAME` or `route NAME tolerance MM`. Blank lines and
   remarks aside, any other line without a bar is a stray, and so is one that's ruled with dashes. A
   line of that form, such as `route closed`, is a stray only if a row with a fore reading comes next.
-- A route's name that's used twice in one book is a mistake that the book shows by itself (rule 16).
-  An end that's unknown, ambiguous or in a circle isn't, since that's judged against the whole folder.
-  Once all the files can be read, every mistake in the names is reported.
+
+### Refusals
+- An unknown or ambiguous end, a mark that's listed twice, and routes that depend on each other in a
+  circle are mistakes, which stop the whole run. So is a folder with no books.
+- Other marks files are reported before any mistake in the files, and those in subfolders even if
+  FOLDER has no `marks.txt`. Once all the files can be read, every mistake in the names is reported.
 - A line is named only if it's wrong however the later ones are mended. So a row with no back reading
   counts as a mistake only if a later turning point shows that its route goes on. Just before a stray
   line, no row is judged as a route's last, and a table with a stray line isn't called too short.
+
+### The folder
+- The program touches nothing outside FOLDER, and can't see what's there. So a link is judged by its
+  target's text. One that stays in the folder is passed over even if it leads to nothing. One with a
+  `..` after a name stops the run, since that name may be a link too.
+- A `marks.txt` that's a link can't be followed if any link on its way would stop the run, or if it
+  leads to nothing or in a circle. Nor may it lead to another marks file, such as `east/marks.txt`.
+- A `Marks.TXT` with no `marks.txt` beside it is FOLDER's own on a disk that ignores capitals. On any
+  other, `marks.txt` is reported as missing. A folder that's named `marks.txt` doesn't count as marks.
+- A second run on the same folder waits for the first.
+
+### What's written and printed
+- A book that needs no change isn't rewritten, and `marks.txt` never is.
+- A book is replaced by a new file, so a hard link to it keeps the old heights.
+- The program's three columns are padded to line up, in the heading too.
 - The report lists a route after those that it depends on. Its last line counts a route with both
   flags as not updated, and counts a low crest point once for each row that gives its design height.
-- A second run on the same folder waits for the first.
 - `--list` leaves out a shared name even if the points that share it are in one route, or if all but
   one of them are in flagged routes.
-- `--list` leaves out a point whose height is more than 100 km from 0, since `marks.txt` would refuse
-  it (rule 12). That doesn't change the exit code.
+- When `--list` leaves out a height that's more than 100 km from 0, which `marks.txt` would refuse
+  (rule 11), that doesn't change the exit code.
