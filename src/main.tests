@@ -8,8 +8,62 @@ import server/scenarios {
 }
 import ./samples { flat_route, route }
 
+// The files of a folder, each with its name and its text.
+type Dike = List<(Text, Text)>
+
+// Plays the scene on a machine that has these files in the folder "dike".
+fn with_dike(files: Dike, scene: fn()) {
+  scenarios.run(main, autostart: false, () => {
+    for (name, contents) in files { write_file("dike/{name}", contents) }
+    scene()
+  })
+}
+
+fn text_of(name: Str) -> Text { read_file("dike/{name}") else panic("{name} is gone") }
+
+fn edit_file(name: Str, from: Str, to: Str) {
+  expect text_of(name).contains(from)
+  write_file("dike/{name}", text_of(name).replace(from, to))
+}
+
+fn set_mode(path: Path, mode: Int) {
+  main_host().edit_disk(disk => {
+    with Fs, Disk, FileInfo, FileControl = edit disk {
+      file_details.chmod(path, mode) catch e { panic("{e}") }
+    }
+  })
+}
+
+// Every kind of run has to print just these lines, and leave every file as it is.
+fn expect_refusal(lines: [Text]) {
+  before = all_files()
+  for command in ["dike", "-n dike", "--dry-run dike", "--list dike"] {
+    expect run_command(command) == CommandResult { exit_code: 2, stderr: "{lines.join("\n")}\n" }
+    expect all_files() == before
+  }
+}
+
+fn expect_mistake(mistake: Str) { expect_refusal([mistake, "levelbook: no book was changed"]) }
+
+fn all_files() -> Map<Text, List<u8>> { main_host().edit_disk(disk => copy disk.files) }
+
 const main_book = flat_route("main", ["A", "P", "B"])
 const spur_book = route("spur", ["P|1.5", "Q|1.5|1.5|50|0.001||||sheep", "A||1.5|50"])
+
+const main_and_spur: Dike = [
+  ("marks.txt", "A | 0\nB | 0.002\n"),
+  ("main.book", main_book),
+  ("2026/spur.book", spur_book),
+]
+
+const updated_main_book = """
+  route main
+  point|back|fore|distance|design| corr mm | height | note                        |remark
+  A|1.5||||         | 0.0000 |                             |
+  P|1.5|1.5|50||    +1.0 | 0.0010 |                             |
+  B||1.5|50||    +1.0 | 0.0020 | error -2.0 mm, limit 3.7 mm |
+
+  """
 
 const updated_spur_book = """
   route spur
@@ -28,76 +82,81 @@ const report = """
 
   """
 
-fn with_dike(scene: fn()) {
-  scenarios.run(
-    main,
-    autostart: false,
-    files: [
-      ("dike/marks.txt", "A | 0\nB | 0.002\n"),
-      ("dike/main.book", main_book),
-      ("dike/2026/spur.book", spur_book),
-    ],
-    scene,
-  )
+fn is_untouched() -> Bool {
+  text_of("main.book") == main_book and text_of("2026/spur.book") == spur_book
 }
 
-fn is_untouched() -> Bool {
-  read_file("dike/main.book") == main_book and read_file("dike/2026/spur.book") == spur_book
+fn is_updated() -> Bool {
+  text_of("main.book") == updated_main_book and text_of("2026/spur.book") == updated_spur_book
 }
+
+const crest_marks = "A | 2.0000\nB | 2.5000\n"
+
+const crest_book = """
+  route crest
+  point | back | fore | distance | design | corr mm | height | note | remark
+  A | 1.500 |  |  |  |  |  |  |
+  K1 |  | IS 0.110 |  | 3.400 |  |  |  |
+  CR-1 | 1.200 | 0.100 | 100 |  |  |  |  |
+  CR-2 | 1.000 | 1.250 | 50 | 3.400 |  |  |  |
+  B |  | 1.848 | 100 |  |  |  |  |
+
+  """
+
+const crest_section: Dike = [("marks.txt", crest_marks), ("crest.book", crest_book)]
+
+const example_files: [(Str, [u8])] = embed "../example/"
+const example: Dike = example_files.map(((name, contents)) => ("{name}", contents.utf8_lossy()))
 
 test "a run updates the books in a folder and below it, once" with scenarios {
-  with_dike(() => {
+  with_dike(main_and_spur, () => {
     expect run_command("dike")
       == CommandResult { stdout: "{report}updated 2026/spur.book\nupdated main.book\n" }
-    expect read_file("dike/2026/spur.book") == updated_spur_book
-    expect read_file("dike/marks.txt") == "A | 0\nB | 0.002\n"
+    expect text_of("2026/spur.book") == updated_spur_book
+    expect text_of("marks.txt") == "A | 0\nB | 0.002\n"
     expect run_command("dike").stdout.ends_with("\nno book needed a change\n")
   })
 }
 
 test "a dry run reports the same, and changes nothing" with scenarios {
-  with_dike(() => {
+  with_dike(main_and_spur, () => {
+    before = all_files()
     expect run_command("--dry-run dike")
       == CommandResult { stdout: "{report}would update 2026/spur.book\nwould update main.book\n" }
-    expect is_untouched()
+    expect all_files() == before
+    expect run_command("dike").exit_code == 0 and all_files() != before
   })
 }
 
 test "a route outside tolerance is saved with its flag, and the exit code is 1" with scenarios {
-  with_dike(() => {
+  with_dike(main_and_spur, () => {
     write_file("dike/marks.txt", "A | 0\nB | 0.2\n")
     expect run_command("dike").exit_code == 1
-    expect read_file("dike/main.book")?.count("OUT OF TOLERANCE") == 3
-    expect read_file("dike/2026/spur.book")?.count("|        | NOT UPDATED |") == 3
+    expect text_of("main.book").count("OUT OF TOLERANCE") == 3
+    expect text_of("2026/spur.book").count("|        | NOT UPDATED |") == 3
   })
 }
 
 test "a mistake in one book changes none" with scenarios {
-  with_dike(() => {
+  with_dike(main_and_spur, () => {
     write_file("dike/NEW.BOOK", flat_route("new", ["A", "X"]))
-    expect run_command("dike") == CommandResult {
-      exit_code: 2,
-      stderr: "NEW.BOOK:4: X is neither in marks.txt nor between the ends of any route\n"
-        + "levelbook: no book was changed\n",
-    }
-
-    expect is_untouched()
+    expect_mistake("NEW.BOOK:4: X is neither in marks.txt nor between the ends of any route")
   })
 }
 
 test "hidden files and other files aren't books" with scenarios {
-  with_dike(() => {
+  with_dike(main_and_spur, () => {
     write_file("dike/{each(".#main.book", "2026/.x.book", ".old/x.book", "main.book~")}", "junk")
     expect run_command("dike").exit_code == 0
   })
 }
 
 test "a book is found whatever its folder is called" with scenarios {
-  with_dike(() => {
-    name = "dike/{each("old.book", "a.b/c/d")}/twig.book"
-    write_file(name, flat_route("twig", ["Q", "A"]))
+  with_dike(main_and_spur, () => {
+    name = "{each("old.book", "a.b/c/d")}/twig.book"
+    write_file("dike/{name}", flat_route("twig", ["Q", "A"]))
     expect run_command("dike").exit_code == 0
-    expect read_file(name)?.contains("| 0.0005 |") == true
+    expect text_of(name).contains("| 0.0005 |")
   })
 }
 
@@ -105,25 +164,17 @@ const old_marks = "A | 1.0000\nB | 2.0000\n"
 const lowered_marks = "A | 0.9700\nB | 1.9700\n"
 const east_book = route("east", ["A|1.5", "C|1.5|1.0|50|1.49||||by the stile", "B||1.0|50"])
 
-fn with_east_section(scene: fn()) {
-  files: [(Str, [u8])] = [("dike/marks.txt", old_marks), ("dike/east/e.book", east_book)]
-  scenarios.run(main, autostart: false, files: files, scene)
-}
+const east_section: Dike = [("marks.txt", old_marks), ("east/e.book", east_book)]
 
-fn refusal_of_marks(names: [Text]) -> CommandResult {
-  advice = "only FOLDER's own marks.txt counts; "
+fn marks_in_subfolder(name: Str) -> Text {
+  "levelbook: {name}: only FOLDER's own marks.txt counts; "
     + "merge the two, rename this one, or run the subfolder by itself"
-  CommandResult {
-    exit_code: 2,
-    stderr: names.map(name => "levelbook: {name}: {advice}\n").join(""),
-  }
 }
 
 test "marks in a subfolder stop the run, until the subfolder is run by itself" with scenarios {
-  with_east_section(() => {
+  with_dike(east_section, () => {
     write_file("dike/east/marks.txt", lowered_marks)
-    expect run_command(each("dike", "--dry-run dike")) == refusal_of_marks(["east/marks.txt"])
-    expect read_file("dike/east/e.book") == east_book
+    expect_refusal([marks_in_subfolder("east/marks.txt")])
 
     expected = """
       e.book:1: route east: error 0.0 mm, limit 3.7 mm; 3 heights filled in
@@ -137,25 +188,24 @@ test "marks in a subfolder stop the run, until the subfolder is run by itself" w
 }
 
 test "marks in a subfolder stop the run even if they agree, and have no books" with scenarios {
-  with_east_section(() => {
+  with_dike(east_section, () => {
     write_file("dike/archive/2025/Marks.TXT", old_marks)
-    expect run_command("dike") == refusal_of_marks(["archive/2025/Marks.TXT"])
-    expect read_file("dike/east/e.book") == east_book
+    expect_refusal([marks_in_subfolder("archive/2025/Marks.TXT")])
   })
 }
 
 test "the marks of every subfolder are named, even if the folder has none" with scenarios {
-  with_east_section(() => {
+  with_dike(east_section, () => {
     write_file("dike/east/marks.txt", lowered_marks)
     write_file("dike/west/marks.txt", lowered_marks)
     write_file("dike/west/w.book", flat_route("west", ["A", "W", "B"]))
     if each(false, true) { scenarios.remove_file("dike/marks.txt") }
-    expect run_command("dike") == refusal_of_marks(["east/marks.txt", "west/marks.txt"])
+    expect_refusal([marks_in_subfolder("east/marks.txt"), marks_in_subfolder("west/marks.txt")])
   })
 }
 
 test "marks in a hidden folder or under another name are passed over" with scenarios {
-  with_east_section(() => {
+  with_dike(east_section, () => {
     write_file("dike/.old/marks.txt", lowered_marks)
     write_file("dike/east/old-marks.txt", lowered_marks)
     expected = """
@@ -169,22 +219,20 @@ test "marks in a hidden folder or under another name are passed over" with scena
 }
 
 test "marks in other capitals beside the folder's own stop the run" with scenarios {
-  with_dike(() => {
+  with_dike(main_and_spur, () => {
     name = each("Marks.TXT", "MARKS.TXT", "marks.txT")
     write_file("dike/{name}", each(lowered_marks, "A | 0\nB | 0.002\n"))
-    advice = "only FOLDER's own marks.txt counts; merge the two, or rename this one"
-    expect run_command(each("dike", "--dry-run dike"))
-      == CommandResult { exit_code: 2, stderr: "levelbook: {name}: {advice}\n" }
-    expect is_untouched()
+    beside =
+      "levelbook: {name}: only FOLDER's own marks.txt counts; merge the two, or rename this one"
+    expect_refusal([beside])
 
     write_file("dike/west/marks.txt", lowered_marks)
-    expect run_command("dike").stderr
-      == "levelbook: {name}: {advice}\n{refusal_of_marks(["west/marks.txt"]).stderr}"
+    expect_refusal([beside, marks_in_subfolder("west/marks.txt")])
   })
 }
 
 test "a name that's only like the folder's own marks is passed over" with scenarios {
-  with_dike(() => {
+  with_dike(main_and_spur, () => {
     name = each("Old-Marks.TXT", "Marks.TXT.bak", ".Marks.TXT", "Marks.TXT/photo.jpg")
     write_file("dike/{name}", lowered_marks)
     expect run_command("dike").exit_code == 0 and is_updated()
@@ -192,13 +240,10 @@ test "a name that's only like the folder's own marks is passed over" with scenar
 }
 
 test "marks in other capitals aren't a second list if there's no first" with scenarios {
-  with_dike(() => {
+  with_dike(main_and_spur, () => {
     scenarios.remove_file("dike/marks.txt")
     write_file("dike/Marks.TXT", lowered_marks)
-    expect run_command("dike") == CommandResult {
-      exit_code: 2,
-      stderr: "levelbook: dike/marks.txt: no such file or folder\n",
-    }
+    expect_refusal(["levelbook: dike/marks.txt: no such file or folder"])
   })
 }
 
@@ -225,7 +270,7 @@ type ExtraFiles = List<ExtraFile> where it.size <= 5
 test "a run is refused just when a visible subfolder has marks, and names them all" (
   files: ExtraFiles,
 ) with scenarios {
-  with_dike(() => {
+  with_dike(main_and_spur, () => {
     var others = Set<Text>()
     for file in files {
       name = "{file.below.map(subfolder => subfolder.path).join("/")}/{file.name.path}"
@@ -235,26 +280,16 @@ test "a run is refused just when a visible subfolder has marks, and names them a
       }
     }
 
-    outcome = run_command("dike")
     if others.is_empty() {
-      expect outcome.exit_code == 0 and is_updated()
+      expect run_command("dike").exit_code == 0 and is_updated()
     } else {
-      expect outcome == refusal_of_marks(others.keys().sorted())
-      expect is_untouched()
-    }
-  })
-}
-
-fn set_mode(path: Path, mode: Int) {
-  main_host().edit_disk(disk => {
-    with Fs, Disk, FileInfo, FileControl = edit disk {
-      file_details.chmod(path, mode) catch e { panic("{e}") }
+      expect_refusal(others.keys().sorted().map(name => marks_in_subfolder(name)))
     }
   })
 }
 
 test "a book or a folder that can't be read stops the run" with scenarios {
-  with_dike(() => {
+  with_dike(main_and_spur, () => {
     path: Path = each("dike/2026", "dike/2026/spur.book")
     set_mode(path, 0)
     expect run_command("dike")
@@ -266,7 +301,7 @@ test "a book or a folder that can't be read stops the run" with scenarios {
 }
 
 test "a folder that isn't a dike's is refused" with scenarios {
-  with_dike(() => {
+  with_dike(main_and_spur, () => {
     expect run_command("").exit_code == 2
     expect run_command("nowhere").exit_code == 2
     expect run_command("dike/2026") == CommandResult {
@@ -283,36 +318,20 @@ test "a folder that isn't a dike's is refused" with scenarios {
 }
 
 test "a reader that goes away doesn't stop the books from being saved" with scenarios {
-  with_dike(() => {
+  with_dike(main_and_spur, () => {
     process = start_command("dike")
     process.close_output()
     expect process.wait_for_exit(1m) == 141
-    expect read_file("dike/2026/spur.book") == updated_spur_book
-    expect read_file("dike/main.book") != main_book
+    expect text_of("2026/spur.book") == updated_spur_book
+    expect text_of("main.book") != main_book
   })
 }
 
-const updated_main_book = """
-  route main
-  point|back|fore|distance|design| corr mm | height | note                        |remark
-  A|1.5||||         | 0.0000 |                             |
-  P|1.5|1.5|50||    +1.0 | 0.0010 |                             |
-  B||1.5|50||    +1.0 | 0.0020 | error -2.0 mm, limit 3.7 mm |
-
-  """
-
-fn is_updated() -> Bool {
-  read_file("dike/main.book") == updated_main_book
-    and read_file("dike/2026/spur.book") == updated_spur_book
-}
-
 test "whatever fails, each book is whole, and another run finishes the work" with scenarios {
-  with_dike(() => {
+  with_dike(main_and_spur, () => {
     outcome = simulate(() => run_command("dike"))
-    expect read_file("dike/main.book") == main_book
-      or read_file("dike/main.book") == updated_main_book
-    expect read_file("dike/2026/spur.book") == spur_book
-      or read_file("dike/2026/spur.book") == updated_spur_book
+    expect text_of("main.book") == main_book or text_of("main.book") == updated_main_book
+    expect text_of("2026/spur.book") == spur_book or text_of("2026/spur.book") == updated_spur_book
     if outcome.exit_code == 0 { expect is_updated() }
     if outcome.exit_code == 2 { expect is_untouched() }
     for (name, was) in [("main.book", main_book), ("2026/spur.book", spur_book)] {
@@ -325,14 +344,17 @@ test "whatever fails, each book is whole, and another run finishes the work" wit
 }
 
 test "one book's update is all or nothing, even if the power fails twice" with scenarios {
-  with_dike(() => {
+  with_dike(main_and_spur, () => {
     write_file("dike/main.book", updated_main_book)
     check_all_or_nothing("dike")
   })
 }
 
 test "two runs at once act as if one came after the other" with scenarios {
-  with_dike(() => check_concurrent(each("dike", "-n dike"), each("dike", "-n dike", "--list dike")))
+  with_dike(
+    main_and_spur,
+    () => check_concurrent(each("dike", "-n dike"), each("dike", "-n dike", "--list dike")),
+  )
 }
 
 // What becomes of a remark that an editor saves during a run.
@@ -344,7 +366,7 @@ test "an edit during a run is kept, unless it comes just as the book is replaced
   remark = "# Gate locked.\n"
   var races = List<Race>()
   for operation in 1..=60 {
-    with_dike(() => {
+    with_dike(main_and_spur, () => {
       write_file("dike/2026/spur.book", updated_spur_book)
       (run, edited) = sim.pause_at_file_operation(
         operation,
@@ -355,7 +377,7 @@ test "an edit during a run is kept, unless it comes just as the book is replaced
       if operation == 60 { expect edited is none }  // So no operation was left out.
       if edited is none { return }
 
-      book = read_file("dike/main.book") else panic("the book is gone")
+      book = text_of("main.book")
       races.push(match run.exit_code {
         0 if book == updated_main_book + remark => :read_by_run
         3 if book == main_book + remark => :stops_run
@@ -403,17 +425,14 @@ const sighted_steps = """
 
   """
 
-fn with_sights(scene: fn()) {
-  files: [(Str, [u8])] = [
-    ("dike/marks.txt", "A | 2.0000\nB | 2.5000\nC | 1.9980\n"),
-    ("dike/crest.book", sighted_crest),
-    ("dike/ramp.book", sighted_ramp),
-  ]
-  scenarios.run(main, autostart: false, files: files, scene)
-}
+const sighted_section: Dike = [
+  ("marks.txt", "A | 2.0000\nB | 2.5000\nC | 1.9980\n"),
+  ("crest.book", sighted_crest),
+  ("ramp.book", sighted_ramp),
+]
 
 test "sights and checks follow revisions, until their route is held" with scenarios {
-  with_sights(() => {
+  with_dike(sighted_section, () => {
     filled = """
       crest.book:1: route crest: error +2.0 mm, limit 6.0 mm; 6 heights filled in
       crest.book:4:   K1 is 10.8 mm below design height
@@ -426,8 +445,8 @@ test "sights and checks follow revisions, until their route is held" with scenar
 
       """
     expect run_command("dike") == CommandResult { stdout: filled }
-    expect read_file("dike/crest.book")?.contains("|         | 3.3892 | LOW by 10.8 mm ") == true
-    expect read_file("dike/ramp.book")?.contains("|         | 1.9997 | check +1.7 mm ") == true
+    expect text_of("crest.book").contains("|         | 3.3892 | LOW by 10.8 mm ")
+    expect text_of("ramp.book").contains("|         | 1.9997 | check +1.7 mm ")
 
     write_file("dike/marks.txt", "A | 2.0000\nB | 2.4960\nC | 1.9980\n")
     revised = """
@@ -459,12 +478,12 @@ test "sights and checks follow revisions, until their route is held" with scenar
 
       """
     expect run_command("dike") == CommandResult { exit_code: 1, stdout: held }
-    expect read_file("dike/ramp.book")?.contains("| 1.9981 | NOT UPDATED; check +8.1 mm ") == true
+    expect text_of("ramp.book").contains("| 1.9981 | NOT UPDATED; check +8.1 mm ")
   })
 }
 
 test "a survey starts on the turning point, and not the sight, of the same name" with scenarios {
-  with_sights(() => {
+  with_dike(sighted_section, () => {
     write_file("dike/steps.book", sighted_steps)
     expected = """
       crest.book:1: route crest: error +2.0 mm, limit 6.0 mm; 6 heights filled in
@@ -484,52 +503,25 @@ test "a survey starts on the turning point, and not the sight, of the same name"
 
     scenarios.remove_file("dike/ramp.book")
     refusal = "K1 is an intermediate sight, at crest.book:4, so no route can start or end on it"
-    expect run_command("dike") == CommandResult {
-      exit_code: 2,
-      stderr: "steps.book:3: {refusal}\nsteps.book:5: {refusal}\nlevelbook: no book was changed\n",
-    }
+    expect_mistake("steps.book:3: {refusal}\nsteps.book:5: {refusal}")
   })
 }
 
 test "a row that's half a sight and half a turning point stops the run" with scenarios {
-  with_sights(() => {
+  with_dike(sighted_section, () => {
     write_file("dike/crest.book", sighted_crest.replace("IS 0.095 | |", "IS 0.095 | 25 |"))
-    expect run_command("dike") == CommandResult {
-      exit_code: 2,
-      stderr: "crest.book:5: an intermediate sight has no back reading, no distance and no @\n"
-        + "levelbook: no book was changed\n",
-    }
+    expect_mistake("crest.book:5: an intermediate sight has no back reading, no distance and no @")
 
     write_file("dike/crest.book", sighted_crest.replace("IS 1.203 | |", "1.203 | 25 |"))
-    expect run_command("dike") == CommandResult {
-      exit_code: 2,
-      stderr: "crest.book:7: the back reading is missing\nlevelbook: no book was changed\n",
-    }
-
-    expect read_file("dike/ramp.book") == sighted_ramp
+    expect_mistake("crest.book:7: the back reading is missing")
   })
 }
 
-const listed_crest = route("crest", [
-  "A|1.500",
-  "K1||IS 0.110||3.400",
-  "CR-1|1.200|0.100|100",
-  "CR-2|1.000|1.250|50|3.400",
-  "B||1.848|100",
-])
-
-const listed_ramp = route("ramp", ["CR-2|0.400", "R 1|0.900|1.900|40", "A||0.7494|60"])
-
-fn with_section(books: [(Text, Text)], scene: fn()) {
-  scenarios.run(main, autostart: false, () => {
-    write_file("dike/marks.txt", "A | 2.0000\nB | 2.5000\n")
-    for (name, contents) in books { write_file("dike/{name}", contents) }
-    scene()
-  })
-}
+const access_book = route("ramp", ["CR-2|0.400", "R 1|0.900|1.900|40", "A||0.7494|60"])
 
 test "the list follows today's marks, changes no book, and serves the next section" with scenarios {
-  with_section([("crest.book", listed_crest), ("access.book", listed_ramp)], () => {
+  with_dike(crest_section, () => {
+    write_file("dike/access.book", access_book)
     command = each("--list dike", "--list --dry-run dike")
     first = """
       R 1 | 1.8490 | access.book:4
@@ -538,8 +530,8 @@ test "the list follows today's marks, changes no book, and serves the next secti
 
       """
     expect run_command(command) == CommandResult { stdout: first }
-    expect read_file("dike/crest.book") == listed_crest
-    expect read_file("dike/access.book") == listed_ramp
+    expect text_of("crest.book") == crest_book
+    expect text_of("access.book") == access_book
 
     filled = """
       crest.book:1: route crest: error +2.0 mm, limit 6.0 mm; 5 heights filled in
@@ -561,7 +553,7 @@ test "the list follows today's marks, changes no book, and serves the next secti
 
       """
     expect run_command(command) == CommandResult { stdout: revised }
-    expect read_file("dike/crest.book")?.contains("| 3.3992 |") == true
+    expect text_of("crest.book").contains("| 3.3992 |")
 
     write_file("next/marks.txt", revised)
     write_file("next/east.book", route("east", ["CR-1|1.000", "CR-2||1.050|50"]))
@@ -582,7 +574,12 @@ test "the list goes by book and line, and leaves out a name that's shared" with 
   back = route("back", ["B|1.000", "TP|1.000|1.200|80", "CR-10|1.000|1.200|80", "A||1.100|80"])
   ditch =
     route("ditch", ["TP @ out|0.100", "D-1|0.500|3.750|30", "D-2|2.900|0.250|30", "A||0.900|30"])
-  with_section([("crest.book", "{out}\n{back}"), ("Polder/ditch.book", ditch)], () => {
+  files: Dike = [
+    ("marks.txt", crest_marks),
+    ("crest.book", "{out}\n{back}"),
+    ("Polder/ditch.book", ditch),
+  ]
+  with_dike(files, () => {
     expected = """
       D-1 | -0.2500 | Polder/ditch.book:4
       D-2 | 0.0000 | Polder/ditch.book:5
@@ -596,14 +593,16 @@ test "the list goes by book and line, and leaves out a name that's shared" with 
 
 test "with no point to list, nothing is printed" with scenarios {
   tie = route("tie", ["A|1.500", "K1||IS 0.110||3.400", "B||1.001|100"])
-  with_section([("tie.book", tie)], () => { expect run_command("--list dike") == CommandResult {} })
+  with_dike([("marks.txt", crest_marks), ("tie.book", tie)], () => {
+    expect run_command("--list dike") == CommandResult {}
+  })
 }
 
 test "a list is refused just as a dry run is" with scenarios {
-  with_section([("crest.book", listed_crest)], () => {
+  with_dike(crest_section, () => {
     (name, contents, complaint): (Text, Text, Text) = each(
-      ("access.book", listed_ramp.replace("CR-2", "CR-7"), "CR-7"),
-      ("access.book", listed_ramp.replace("|40", "|4,0"), "access.book:4"),
+      ("access.book", access_book.replace("CR-2", "CR-7"), "CR-7"),
+      ("access.book", access_book.replace("|40", "|4,0"), "access.book:4"),
       ("crest.book", "", "no field books"),
       ("marks.txt", "A", "marks.txt:1"),
       ("east/marks.txt", old_marks, "east/marks.txt"),
@@ -617,7 +616,7 @@ test "a list is refused just as a dry run is" with scenarios {
 }
 
 test "a list says that it leaves out flagged routes, and the exit code is 1" with scenarios {
-  with_dike(() => {
+  with_dike(main_and_spur, () => {
     write_file("dike/marks.txt", "A | 0\nB | 0.2\n")
     write_file("dike/loop.book", flat_route("loop", ["B", "R", "B"]))
     expect run_command("--list dike") == CommandResult {
@@ -632,7 +631,11 @@ test "a list says that it leaves out flagged routes, and the exit code is 1" wit
 }
 
 test "a book's name can't break a line of the list" with scenarios {
-  with_section([("a|\nX | 9\r.book", flat_route("loop", ["A", "P", "A"]))], () => {
+  files: Dike = [
+    ("marks.txt", crest_marks),
+    ("a|\nX | 9\r.book", flat_route("loop", ["A", "P", "A"])),
+  ]
+  with_dike(files, () => {
     expect run_command("--list dike")
       == CommandResult { stdout: "P | 2.0000 | a|\u{fffd}X | 9\u{fffd}.book:4\n" }
   })
@@ -652,7 +655,11 @@ fn point_name(pieces: Pieces) -> Text {
 test "whatever its points are called, the list is the next folder's marks" (drawn: Names)
     with scenarios {
   names = drawn.map(pieces => point_name(pieces))
-  with_section([("loop.book", flat_route("loop", ["B"] + names + ["B"]))], () => {
+  files: Dike = [
+    ("marks.txt", crest_marks),
+    ("loop.book", flat_route("loop", ["B"] + names + ["B"])),
+  ]
+  with_dike(files, () => {
     listed = run_command("--list dike")
     expect listed.exit_code == 0
 
@@ -667,7 +674,7 @@ test "whatever its points are called, the list is the next folder's marks" (draw
 }
 
 test "whatever fails, a list changes no book, and is whole if the exit code is 0" with scenarios {
-  with_dike(() => {
+  with_dike(main_and_spur, () => {
     outcome = simulate(() => run_command("--list dike"))
     expect is_untouched()
     if outcome.exit_code == 0 {
@@ -676,17 +683,8 @@ test "whatever fails, a list changes no book, and is whole if the exit code is 0
   })
 }
 
-const example: [(Str, [u8])] = embed "../example/"
-
-fn with_example(scene: fn()) {
-  scenarios.run(main, autostart: false, () => {
-    for (name, contents) in example { write_file("dike/{name}", contents) }
-    scene()
-  })
-}
-
 test "the example is up to date, and its revision goes as README.md says" with scenarios {
-  with_example(() => {
+  with_dike(example, () => {
     expect run_command("dike").stdout.ends_with("\nno book needed a change\n")
     listed = """
       CR-1 | 3.4568 | north.book:5
@@ -697,8 +695,7 @@ test "the example is up to date, and its revision goes as README.md says" with s
       """
     expect run_command("--list dike") == CommandResult { stdout: listed }
 
-    official = read_file("dike/marks.txt") else panic("the example has marks")
-    write_file("dike/marks.txt", official.replace("2.6452", "2.6412"))
+    edit_file("marks.txt", "2.6452", "2.6412")
     expected = """
       north.book:2: route crest: error +5.0 mm, limit 6.0 mm; 5 heights changed, by up to -4.0 mm
       north.book:6:   K-1 is 5.0 mm below design height
@@ -715,68 +712,36 @@ test "the example is up to date, and its revision goes as README.md says" with s
   })
 }
 
-fn text_of(name: Str) -> Text { read_file("dike/{name}") else panic("{name} is gone") }
-
-fn edit_file(name: Str, from: Str, to: Str) {
-  expect text_of(name).contains(from)
-  write_file("dike/{name}", text_of(name).replace(from, to))
-}
-
-// Every kind of run has to name just this mistake, and leave the files as they are.
-fn expect_refusal(mistake: Str) {
-  names = ["marks.txt", "north.book", "ramp.book", "crest.book"]
-  before = names.map(name => read_file("dike/{name}"))
-  for command in ["dike", "-n dike", "--list dike"] {
-    expect run_command(command)
-      == CommandResult { exit_code: 2, stderr: "{mistake}\nlevelbook: no book was changed\n" }
-  }
-
-  expect names.map(name => read_file("dike/{name}")) == before
-}
-
-const spaced_crest = """
-  route crest
-  point | back | fore | distance | design | corr mm | height | note | remark
-  A | 1.500 |  |  |  |  |  |  |
-  K1 |  | IS 0.110 |  | 3.400 |  |  |  |
-  CR-1 | 1.200 | 0.100 | 100 |  |  |  |  |
-  CR-2 | 1.000 | 1.250 | 50 | 3.400 |  |  |  |
-  B |  | 1.848 | 100 |  |  |  |  |
-
-  """
-
-fn with_crest(scene: fn()) { with_section([("crest.book", spaced_crest)], scene) }
-
 fn unseen(code: Str) -> Text {
   "a name can't contain {code}, which is hard to see; type the name again"
 }
 
 test "a second height for a mark can't hide behind a byte-order mark" with scenarios {
-  with_example(() => {
+  with_dike(example, () => {
     write_file("dike/marks.txt", text_of("marks.txt") + "\u{feff}BM-102 | 2.6412\n")
-    expect_refusal("marks.txt:4: {unseen("U+FEFF")}")
+    expect_mistake("marks.txt:4: {unseen("U+FEFF")}")
   })
 
-  with_crest(() => {
+  with_dike(crest_section, () => {
     write_file("dike/marks.txt", "A | 2.0000\nB | 2.5000\n\u{feff}B | 2.4960\n")
-    expect_refusal("marks.txt:3: {unseen("U+FEFF")}")
+    expect_mistake("marks.txt:3: {unseen("U+FEFF")}")
   })
 }
 
 test "a no-break space can't take away a check" with scenarios {
-  with_example(() => {
+  with_dike(example, () => {
     edit_file("ramp.book", "BM-101", "BM-101\u{a0}")
-    expect_refusal("ramp.book:8: {unseen("U+00A0")}")
+    expect_mistake("ramp.book:8: {unseen("U+00A0")}")
   })
 
-  with_crest(() => {
+  with_dike(crest_section, () => {
     edit_file("crest.book", "B |", "A\u{a0} |  | IS 2.349 |  |  |  |  |  |\nB |")
-    expect_refusal("crest.book:7: {unseen("U+00A0")}")
+    expect_mistake("crest.book:7: {unseen("U+00A0")}")
   })
 }
 
 test "a file may start with a byte-order mark, and a remark may hold anything" with scenarios {
-  with_crest(() => {
+  with_dike(crest_section, () => {
     write_file("dike/marks.txt", "\u{feff}A | 2.0000 | bolt\u{a0}7\nB | 2.5000\n")
     edit_file("crest.book", "route", "\u{feff}# Levelled at 9\u{a0}am\nroute")
     edit_file("crest.book", "CR-1", "Brücke 1")
@@ -796,7 +761,7 @@ fn still_denied(name: Str) -> Text {
 }
 
 test "a read-only book doesn't hold up the others" with scenarios {
-  with_example(() => {
+  with_dike(example, () => {
     old_book = flat_route("old", ["BM-102", "X", "BM-102"])
     write_file("dike/2019.book", old_book)
     set_mode("dike/2019.book", 0o444)
@@ -819,7 +784,7 @@ test "a read-only book doesn't hold up the others" with scenarios {
 
 test "a book that isn't saved is named, with exit code 3, even if the reader went away"
     with scenarios {
-  with_dike(() => {
+  with_dike(main_and_spur, () => {
     set_mode("dike/2026/spur.book", 0o444)
     before = scenarios.checkpoint()
     process = start_command("dike")
@@ -831,7 +796,7 @@ test "a book that isn't saved is named, with exit code 3, even if the reader wen
 }
 
 test "on a full disk, the report is printed, and each book is named" with scenarios {
-  with_dike(() => {
+  with_dike(main_and_spur, () => {
     main_host().edit_disk(disk => { disk.free_bytes = 0 })
     expect run_command("dike") == CommandResult {
       exit_code: 3,
@@ -862,7 +827,7 @@ test "each book that can be saved gets what it would in a run where all can" (
   books: DrawnBooks,
   is_flagged: Bool,
 ) with scenarios {
-  scenarios.run(main, autostart: false, () => {
+  with_dike([], () => {
     // Each book takes a height from the one before it. The folder "free" has no obstacles.
     names = List.filled_by(books.size, at => "s{at}/b.book")
     official = "A | 0\nP0 | {if is_flagged { "0.2" } else { "0.002" }}\n"
@@ -918,7 +883,7 @@ const stray =
   "expected \"route NAME\", \"route NAME tolerance MM\", a row, " + "or a remark that starts with #"
 
 test "a stray line is named, and not the correct line before it" with scenarios {
-  with_example(() => {
+  with_dike(example, () => {
     (name, from, to, line) = each(
       ("ramp.book", "# The staff", "The staff", 6),
       ("north.book", "\nK-2", "\nWindy here.\nK-2", 7),
@@ -926,14 +891,14 @@ test "a stray line is named, and not the correct line before it" with scenarios 
       ("north.book", "\npoint", "\nObserver: Jan\npoint", 3),
     )
     edit_file(name, from, to)
-    expect_refusal("{name}:{line}: {stray}")
+    expect_mistake("{name}:{line}: {stray}")
   })
 
-  with_crest(() => {
+  with_dike(crest_section, () => {
     (next, text, line) =
       each(("CR-2", "The staff was wiped here.", 6), ("point", "Observer: Jan", 2))
     edit_file("crest.book", next, "{text}\n{next}")
-    expect_refusal("crest.book:{line}: {stray}")
+    expect_mistake("crest.book:{line}: {stray}")
   })
 }
 
@@ -943,29 +908,29 @@ fn misread(what: Str, cell: Str) -> Text {
 }
 
 test "of two mistakes in a book, the earlier is named" with scenarios {
-  with_example(() => {
+  with_dike(example, () => {
     edit_file("north.book", "0.812", "0,812")
     edit_file("north.book", "0.830", "0,830")
-    expect_refusal("north.book:5: {misread("back reading", "0,812")}")
+    expect_mistake("north.book:5: {misread("back reading", "0,812")}")
   })
 
-  with_crest(() => {
+  with_dike(crest_section, () => {
     edit_file("crest.book", "1.200", "1,200")
     edit_file("crest.book", "1.848 | 100 |  |  |  |  |", "1.848 | 100")
-    expect_refusal("crest.book:5: {misread("back reading", "1,200")}")
+    expect_mistake("crest.book:5: {misread("back reading", "1,200")}")
   })
 }
 
 test "of two mistakes in the marks, the earlier is named" with scenarios {
-  with_crest(() => {
+  with_dike(crest_section, () => {
     height = each("1,5", "2,0000")
     write_file("dike/marks.txt", "A | {height}\n#3 | 2.0\nB | 2.5000\n")
-    expect_refusal("marks.txt:1: {misread("height", height)}")
+    expect_mistake("marks.txt:1: {misread("height", height)}")
   })
 }
 
 test "a folder's name may end in /." with scenarios {
-  with_crest(() => {
+  with_dike(crest_section, () => {
     expected = """
       crest.book:1: route crest: error +2.0 mm, limit 6.0 mm; 5 heights filled in
       crest.book:4:   K1 is 10.8 mm below design height
