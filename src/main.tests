@@ -133,6 +133,48 @@ test "a route outside tolerance is saved with its flag, and the exit code is 1" 
   })
 }
 
+test "a route at its limit supplies heights, and one that's 0.1 mm over doesn't" with scenarios {
+  files: Dike = [
+    ("marks.txt", crest_marks),
+    ("crest.book", route("crest tolerance 2.5", ["A|1.5", "P|1.2|0.1|400|3.4", "B||2.0975|600"])),
+    ("ramp.book", route("ramp", ["P|1.0", "R|1.3|1.4|20|3.0", "P||0.89|20"])),
+    ("sluice.book", route("sluice", ["A|1.0", "L|0.5|0.5|125", "A||1.0|125"])),
+  ]
+  with_dike(files, () => {
+    at_limit = """
+      crest.book:1: route crest: error +2.5 mm, limit 2.5 mm; 3 heights filled in
+      crest.book:4:   P is 1.0 mm below design height
+      ramp.book:1: route ramp: OUT OF TOLERANCE; error +10.0 mm, limit 2.4 mm; 3 heights filled in
+      ramp.book:4:   R is 6.0 mm below design height (OUT OF TOLERANCE)
+      sluice.book:1: route sluice: error 0.0 mm, limit 6.0 mm; 3 heights filled in
+      3 routes, 1 out of tolerance, 0 not updated; 2 crest points below design height
+      updated crest.book
+      updated ramp.book
+      updated sluice.book
+
+      """
+    expect run_command("dike") == CommandResult { exit_code: 1, stdout: at_limit }
+
+    edit_file("marks.txt", "2.5000", "2.4999")
+    over_limit = """
+      crest.book:1: route crest: OUT OF TOLERANCE; error +2.6 mm, limit 2.5 mm; 1 height changed, by up to -0.1 mm
+      crest.book:4:   P is 1.0 mm below design height (OUT OF TOLERANCE)
+      ramp.book:1: route ramp: OUT OF TOLERANCE and NOT UPDATED; it gets no height from crest
+      ramp.book:4:   R is 6.0 mm below design height (OUT OF TOLERANCE and NOT UPDATED)
+      sluice.book:1: route sluice: error 0.0 mm, limit 6.0 mm; no height changed
+      3 routes, 1 out of tolerance, 1 not updated; 2 crest points below design height
+      updated crest.book
+      updated ramp.book
+
+      """
+    expect run_command("dike") == CommandResult { exit_code: 1, stdout: over_limit }
+
+    listed = run_command("--list dike")
+    expect listed.exit_code == 1 and listed.stderr.contains("aren't listed")
+    expect listed.stdout == "L | 2.5000 | sluice.book:4\n"
+  })
+}
+
 test "the example is up to date, and its revision goes as README.md says" with scenarios {
   with_dike(example, () => {
     expect run_command("dike").stdout.ends_with("\nno book needed a change\n")

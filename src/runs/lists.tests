@@ -79,6 +79,19 @@ test "the list goes by book and line, and leaves out a name that's shared" with 
   })
 }
 
+test "a tie in the total of the corrections goes to the even tenth" with scenarios {
+  flat = flat_route("flat", ["A", "P1", "P2", "P3", "B"])
+  with_dike([("marks.txt", "A | 2.0000\nB | 2.0006\n"), ("flat.book", flat)], () => {
+    expected = """
+      P1 | 2.0002 | flat.book:4
+      P2 | 2.0003 | flat.book:5
+      P3 | 2.0004 | flat.book:6
+
+      """
+    expect run_command("--list dike") == CommandResult { stdout: expected }
+  })
+}
+
 test "with no point to list, nothing is printed" with scenarios {
   tie = route("tie", ["A|1.500", "K1||IS 0.110||3.400", "B||1.001|100"])
   with_dike([("marks.txt", crest_marks), ("tie.book", tie)], () => {

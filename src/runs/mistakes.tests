@@ -1,7 +1,7 @@
 // What a run says of a mistake in the books or the marks.
 import server/scenarios { CommandResult, run_command, write_file }
 import /src/main {
-  crest_section, edit_file, example, expect_mistake, main_and_spur, text_of, with_dike,
+  crest_marks, crest_section, edit_file, example, expect_mistake, main_and_spur, text_of, with_dike,
 }
 import /src/samples { flat_route, route }
 
@@ -75,6 +75,18 @@ test "a stray line is named, and not the correct line before it" with scenarios 
   })
 }
 
+const short_crest = route("crest", ["A|1.500", "P|1.200|0.100|400|3.400", "B||2.0975|600"])
+
+test "a stray line is named if it looks like a title, or comes after the last row" with scenarios {
+  with_dike([("marks.txt", crest_marks)], () => {
+    write_file("dike/crest.book", short_crest.replace("B|", "route closed\nB|"))
+    expect_mistake("crest.book:5: {stray}")
+
+    write_file("dike/crest.book", "{short_crest}Signed at the sluice.\n")
+    expect_mistake("crest.book:6: {stray}")
+  })
+}
+
 fn misread(what: Str, cell: Str) -> Text {
   "the {what} \"{cell}\" isn't a number of meters such as 1.523, with up to 4 decimals, "
     + "within 100 km of 0"
@@ -99,5 +111,21 @@ test "of two mistakes in the marks, the earlier is named" with scenarios {
     height = each("1,5", "2,0000")
     write_file("dike/marks.txt", "A | {height}\n#3 | 2.0\nB | 2.5000\n")
     expect_mistake("marks.txt:1: {misread("height", height)}")
+  })
+}
+
+test "a route's name that's used twice is named before a mistake in its table" with scenarios {
+  book = short_crest + route("crest", ["A|1,000", "A||1.000|50"])
+  with_dike([("marks.txt", crest_marks), ("crest.book", book)], () => {
+    expect_mistake("crest.book:6: there's already a route crest, at crest.book:1")
+  })
+}
+
+test "routes that take their heights from each other stop the run" with scenarios {
+  book = route("crest", ["A|1.500", "P|1.200|0.100|400|3.400", "Q||1.200|50"])
+    + route("ramp", ["P|1.000", "Q|1.000|1.000|50", "B||1.900|50"])
+  circle = "the route crest depends on its own heights: crest -> ramp -> crest"
+  with_dike([("marks.txt", crest_marks), ("crest.book", book)], () => {
+    expect_mistake("crest.book:1: {circle}")
   })
 }
