@@ -197,7 +197,7 @@ pub spec fn are_read_from(routes: [Route], file: Str, contents: [u8]) -> Bool {
 pub fn parse(file: Str, contents: [u8]) -> List<Route> {
   claim if succeeds { are_read_from(result, file, contents) }
 
-  lines = text_file.data_lines(file, contents)
+  lines = text_file.lines_to_judge(file, contents)
   var routes = List<Route>(), first = 0
   while first < lines.size {
     invariant are_apart(routes)
@@ -232,7 +232,7 @@ pub fn parse(file: Str, contents: [u8]) -> List<Route> {
 // Finds the first title that has the name of an earlier one, even in a book that can't be parsed.
 pub fn find_repeated_route(file: Str, contents: [u8]) -> text_file.Mistake? {
   var first_uses = Map<Text, Place>()
-  for line in text_file.data_lines(file, contents) {
+  for line in text_file.lines_to_judge(file, contents) {
     name = name_in_title(line) else continue
     if first_uses.get(name) is some(first) { return repeated_route(line.place, name, first) }
     first_uses[name] = line.place
@@ -326,35 +326,36 @@ fn parse_route(title: Line, table: [Line]) -> Route {
 
     row = split_row(line)
     below = table[at + 2..]
-    is_first = at == 0
-    is_last = below.is_empty()
-    sight = parse_sight(row, is_end: is_first or is_last)
-    if is_first and not (row.fore.is_empty() and row.distance.is_empty()) {
-      fail row.place.mistake("a route's first point has no fore reading and no distance")
-    }
+    is_start = at == 0
+    if is_start { check_first_row(row) }
+    if below.is_empty() { check_last_row(row) }
+    sight = parse_sight(row)
 
-    if is_last and not row.back.is_empty() {
-      fail row.place.mistake("a route's last point has no back reading")
-    }
-
-    // If there are lines below such a row, one of them is the mistake.
-    is_closing = not is_first and sight is none and row.back.is_empty() and not goes_on(below)
+    // The route ends at a row that has no back reading and no leg below it. If the table goes on
+    // past that row, the mistake is further down.
+    is_end = not is_start and sight is none and row.back.is_empty() and not goes_on(below)
     if sight is none {
-      if not is_first { legs.push(parse_leg(back, row)) }
-      back = if is_closing { none } else { parse_level(row.place, "back reading", row.back) }
+      if not is_start { legs.push(parse_leg(back, row)) }
+      back = if is_end { none } else { parse_level(row.place, "back reading", row.back) }
     }
 
-    points.push(parse_point(row, sight, legs_before: legs.size, is_end: is_first or is_closing))
+    points.push(
+      parse_point(row, sight, legs_before: legs.size, may_have_source: is_start or is_end)
+    )
   }
 
   Route { place: title.place, name, tolerance, heading_line: heading.place.line, points, legs }
 }
 
+fn refuse_stray_in_table(line: Line) {
+  line.refuse_lone_cr_or_leading_hash()
+  if not fits_table(line) { fail stray(line) }
+}
+
 fn check_heading(line: Line) {
   claim if succeeds { layout.is_row(line.bytes) }
 
-  line.check()
-  if not fits_table(line) { fail stray(line) }
+  refuse_stray_in_table(line)
   if line.cells(headings.size) != headings or not has_every_column(line) {
     fail line.place.mistake(
       "expected the heading \"{headings.join(" | ")} | remark\"; {remark_hint}"
@@ -367,7 +368,7 @@ fn parse_title(title: Line) -> (Text, Tolerance) {
     is_title(title.bytes, result.0, result.1) and not title.bytes.has('|')
   }
 
-  title.check()
+  title.refuse_lone_cr_or_leading_hash()
   if title.bytes.has('|') {
     fail title.place.mistake("a line \"route NAME\" has to come before a table; {remark_hint}")
   }
@@ -396,8 +397,7 @@ fn has_every_column(line: Line) -> Bool {
 fn split_row(line: Line) -> Row {
   claim if succeeds { result.is_split_from(line) }
 
-  line.check()
-  if not fits_table(line) { fail stray(line) }
+  refuse_stray_in_table(line)
   if not has_every_column(line) {
     fail line.place.mistake(
       "a row needs {headings.size} bars (|), even if its last cells are empty; {remark_hint}"
@@ -410,6 +410,26 @@ fn split_row(line: Line) -> Row {
   Row { place: line.place, point, back, fore, distance, design, correction, height, note }
 }
 
+fn check_first_row(row: Row) {
+  refuse_sight(row)
+  if not row.fore.is_empty() or not row.distance.is_empty() {
+    fail row.place.mistake("a route's first point has no fore reading and no distance")
+  }
+}
+
+fn check_last_row(row: Row) {
+  refuse_sight(row)
+  if not row.back.is_empty() {
+    fail row.place.mistake("a route's last point has no back reading")
+  }
+}
+
+fn refuse_sight(end: Row) {
+  if end.fore.starts_with(sight_prefix) {
+    fail end.place.mistake("a route can't start or end with an intermediate sight")
+  }
+}
+
 fn parse_leg(back: Level?, to: Row) -> Leg {
   fore = parse_level(to.place, "fore reading", to.fore)
   distance = units.read_distance(to.distance)
@@ -418,7 +438,7 @@ fn parse_leg(back: Level?, to: Row) -> Leg {
 }
 
 // Returns the row's reading if it's an intermediate sight.
-fn parse_sight(row: Row, is_end: Bool) -> Level? {
+fn parse_sight(row: Row) -> Level? {
   claim if succeeds {
     every line: Line {
       if row.is_split_from(line) { result == sight_in(line.bytes) }
@@ -426,10 +446,6 @@ fn parse_sight(row: Row, is_end: Bool) -> Level? {
   }
 
   reading = try row.fore.strip_prefix(sight_prefix)
-  if is_end {
-    fail row.place.mistake("a route can't start or end with an intermediate sight")
-  }
-
   if not row.back.is_empty() or not row.distance.is_empty() or row.point.has('@') {
     fail row.place.mistake("an intermediate sight has no back reading, no distance and no @")
   }
@@ -437,7 +453,7 @@ fn parse_sight(row: Row, is_end: Bool) -> Level? {
   parse_level(row.place, "sight's reading", reading.trim_chars(" "))
 }
 
-fn parse_point(row: Row, sight: Level?, legs_before: Size, is_end: Bool) -> Point {
+fn parse_point(row: Row, sight: Level?, legs_before: Size, may_have_source: Bool) -> Point {
   claim if succeeds { result.sight == sight and result.legs_before == legs_before }
   claim if succeeds {
     every line: Line {
@@ -450,7 +466,7 @@ fn parse_point(row: Row, sight: Level?, legs_before: Size, is_end: Bool) -> Poin
   (name, source) = row.point.cut('@')
   text_file.check_name(row.place, name.trim())
   if source is some(route) {
-    if not is_end {
+    if not may_have_source {
       fail row.place.mistake("only a route's first and last points can have an @")
     }
 

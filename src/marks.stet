@@ -31,7 +31,7 @@ pub fn parse(contents: [u8]) -> Marks {
   claim if succeeds { are_read_from(result, contents) }
 
   var marks = Map<Text, Level>()
-  lines = text_file.data_lines(file_name, contents)
+  lines = text_file.lines_to_judge(file_name, contents)
   for at, line in lines {
     invariant every name, height in marks {
       any done in 0..at { gives(lines[done].bytes, name, height) }
@@ -41,7 +41,7 @@ pub fn parse(contents: [u8]) -> Marks {
       any name, height in marks { gives(lines[done].bytes, name, height) }
     }
 
-    line.check()
+    line.refuse_lone_cr_or_leading_hash()
     cells = line.cells(2)
     [name, height] = cells else fail line.unexpected("a mark's name, a | and its height")
     text_file.check_name(line.place, name)

@@ -44,9 +44,10 @@ pub spec fn has_all_data(lines: [Line], contents: [u8], count: Int) -> Bool {
   }
 }
 
-// Returns the lines that are neither blank nor plain remarks. It judges none of them, so that a
-// reader which calls `check` on each in its turn meets the mistakes in order.
-pub fn data_lines(file: Str, contents: [u8]) -> List<Line> {
+// Returns the lines that are neither blank nor plain remarks, so each is data or a mistake. A
+// reader judges them in turn, starting with `refuse_lone_cr_or_leading_hash`, and so meets the
+// mistakes in order.
+pub fn lines_to_judge(file: Str, contents: [u8]) -> List<Line> {
   claim are_lines_of(result, file, contents)
   claim has_all_data(result, contents, layout.lines(contents).size)
 
@@ -80,8 +81,8 @@ fn is_plain_remark(bytes: [u8]) -> Bool {
 // An editor would show a new line there, which could be taken for part of a remark.
 pub fn Line.has_lone_cr(self) -> Bool { @bytes.trim().has('\r') }
 
-// Refuses a line that's neither plain data nor a plain remark.
-pub fn Line.check(self) {
+// With either of these, data could pass for a remark.
+pub fn Line.refuse_lone_cr_or_leading_hash(self) {
   claim if succeeds { not layout.is_remark(@bytes) }
 
   if @has_lone_cr() {
