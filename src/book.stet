@@ -4,6 +4,7 @@ part proofs/book
 import ./layout { line_at, text_in }
 import ./leveling { Leg, Legs }
 import ./notes
+import ./outline { Column, sight_prefix }
 import ./text_file { Line, Place }
 import ./units { Level, Tolerance, Written }
 
@@ -34,15 +35,10 @@ pub fn Route.end(self) -> read Point { @points[@points.size - 1] }
 
 const default_tolerance: Tolerance = 120
 
-const sight_prefix = "IS "
-
 // A line that isn't a row may have been meant as a remark, even if it has a bar.
 const remark_hint = "a remark starts with #"
 
-// The remark comes after these. It's last so that it may contain anything, even a |.
-pub const headings: List<Text> = [
-  "point", "back", "fore", "distance", "design", "corr mm", "height", "note",
-]
+pub const headings: List<Text> = Column.all.map(column => "{column.heading}")
 
 data Row {
   place: Place,
@@ -213,7 +209,7 @@ pub fn parse(file: Str, contents: [u8]) -> List<Route> {
 
     // Only a title ends a route, so that a stray line can't cut one short.
     var next = first + 1
-    while next < lines.size and not starts_route(lines[next..]) { next += 1 }
+    while next < lines.size and not outline.starts_route(lines[next..]) { next += 1 }
     route = parse_route(lines[first], lines[first + 1..next])
     proof table_is_in_book(route, lines, first, next, file, contents)
     routes.push(route)
@@ -233,7 +229,8 @@ pub fn parse(file: Str, contents: [u8]) -> List<Route> {
 pub fn find_repeated_route(file: Str, contents: [u8]) -> text_file.Mistake? {
   var first_uses = Map<Text, Place>()
   for line in text_file.lines_to_judge(file, contents) {
-    name = name_in_title(line) else continue
+    title = outline.title_in(line) else continue
+    name = title.name.utf8_lossy()
     if first_uses.get(name) is some(first) { return repeated_route(line.place, name, first) }
     first_uses[name] = line.place
   }
@@ -245,57 +242,6 @@ pub fn repeated_route(place: Place, name: Str, first: Place) -> text_file.Mistak
   place.mistake("there's already a route {name}, at {first}")
 }
 
-// A remark such as "route closed" that has lost its # has a title's form, but a row with a fore
-// reading can't start a table.
-fn starts_route(lines: [Line]) -> Bool {
-  name_in_title(lines[0]) is not none
-    and not (lines.get(1) is some(next)
-      and fits_table(next)
-      and has_every_column(next)
-      and has_number(next, 2))
-}
-
-// Returns the NAME of a line that has the form of a title, even if there's a mistake in it.
-fn name_in_title(line: Line) -> Text? {
-  if line.bytes.has('|') { return none }
-  match line.bytes.utf8_lossy().words().list() {
-    ["route", name] | ["route", name, "tolerance", _] => name
-    else => none
-  }
-}
-
-// Whether a line can be a heading or a row. One that's ruled with dashes can't, even with bars.
-fn fits_table(line: Line) -> Bool {
-  line.bytes.has('|')
-    and not line.bytes.trim().starts_with("#")
-    and not (line.bytes.all(byte => byte is '-' | '=' | '+' | ':' | '|' or byte.is_space())
-      and line.bytes.any(byte => byte is '-' | '='))
-}
-
-// A cell of a line that hasn't been judged yet, and so may have any mistake.
-fn peek(line: Line, column: Size) -> [u8] { (line.bytes.split('|').get(column) else []).trim() }
-
-fn has_number(line: Line, column: Size) -> Bool { peek(line, column).any(byte => byte.is_digit()) }
-
-// Whether a table has fewer than two points, however its lines are mended.
-fn is_too_short(table: [Line]) -> Bool {
-  lacks_heading = table.first() is some(line) and has_number(line, 1)
-  table.size < (if lacks_heading { 2 } else { 3 })
-    and table.all(line => fits_table(line) and not line.has_lone_cr())
-}
-
-// Whether the next turning point ends a leg. If it doesn't, or there's none, a misplaced line may
-// be all that keeps the row above from being its route's last.
-fn goes_on(below: [Line]) -> Bool {
-  for line in below {
-    if not fits_table(line) or peek(line, 2).starts_with(sight_prefix) { continue }
-    if has_number(line, 2) or has_number(line, 3) { return true }
-    if has_every_column(line) { return false }
-  }
-
-  false
-}
-
 fn parse_route(title: Line, table: [Line]) -> Route {
   claim if succeeds { result.place == title.place and not title.bytes.has('|') }
   claim if succeeds { is_title(title.bytes, result.name, result.tolerance) }
@@ -305,7 +251,7 @@ fn parse_route(title: Line, table: [Line]) -> Route {
 
   (name, tolerance) = parse_title(title)
   heading = table.first() else fail title.place.mistake("the route {name} has no table")
-  if is_too_short(table) {
+  if outline.is_too_short(table) {
     fail title.place.mistake("the route {name} needs at least two points")
   }
 
@@ -333,7 +279,8 @@ fn parse_route(title: Line, table: [Line]) -> Route {
 
     // The route ends at a row that has no back reading and no leg below it. If the table goes on
     // past that row, the mistake is further down.
-    is_end = not is_start and sight is none and row.back.is_empty() and not goes_on(below)
+    is_end =
+      not is_start and sight is none and row.back.is_empty() and not outline.has_next_leg(below)
     if sight is none {
       if not is_start { legs.push(parse_leg(back, row)) }
       back = if is_end { none } else { parse_level(row.place, "back reading", row.back) }
@@ -349,14 +296,14 @@ fn parse_route(title: Line, table: [Line]) -> Route {
 
 fn refuse_stray_in_table(line: Line) {
   line.refuse_lone_cr_or_leading_hash()
-  if not fits_table(line) { fail stray(line) }
+  if not outline.fits_table(line) { fail stray(line) }
 }
 
 fn check_heading(line: Line) {
   claim if succeeds { layout.is_row(line.bytes) }
 
   refuse_stray_in_table(line)
-  if line.cells(headings.size) != headings or not has_every_column(line) {
+  if line.cells(headings.size) != headings or not outline.has_every_column(line) {
     fail line.place.mistake(
       "expected the heading \"{headings.join(" | ")} | remark\"; {remark_hint}"
     )
@@ -373,32 +320,25 @@ fn parse_title(title: Line) -> (Text, Tolerance) {
     fail title.place.mistake("a line \"route NAME\" has to come before a table; {remark_hint}")
   }
 
-  text = title.bytes.trim().utf8() else fail stray(title)
-  (name, tolerance) = match text.words().list() {
-    ["route", word] => (word, default_tolerance)
-    ["route", word, "tolerance", number] => (
-      word,
-      units.read_tolerance(number)
-        else fail misread(title.place, "tolerance", number, units.tolerance_form),
-    )
-    else => fail stray(title)
+  written = outline.title_in(title) else fail stray(title)
+  name = written.name.utf8() else fail stray(title)
+  tolerance = if written.tolerance is some(word) {
+    number = word.utf8() else fail stray(title)
+    units.read_tolerance(number)
+      else fail misread(title.place, "tolerance", number, units.tolerance_form)
+  } else {
+    default_tolerance
   }
 
   text_file.check_name(title.place, name)
   (name, tolerance)
 }
 
-fn has_every_column(line: Line) -> Bool {
-  claim result == (layout.cells(line.bytes).size > 8)
-
-  line.bytes.count(byte => byte == '|') >= headings.size
-}
-
 fn split_row(line: Line) -> Row {
   claim if succeeds { result.is_split_from(line) }
 
   refuse_stray_in_table(line)
-  if not has_every_column(line) {
+  if not outline.has_every_column(line) {
     fail line.place.mistake(
       "a row needs {headings.size} bars (|), even if its last cells are empty; {remark_hint}"
     )
