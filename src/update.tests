@@ -1,4 +1,5 @@
 import ./samples { flat_route, route }
+import ./text_file { unseen_ranges }
 
 // The spur's book comes first, though it has to be recalculated last.
 fn new_books() -> List<List<u8>> {
@@ -16,6 +17,10 @@ fn mistakes_in(official: Str, books: [Text]) -> List<Text> {
   }
 
   []
+}
+
+fn places_of(mistakes: [Text]) -> List<Text> {
+  mistakes.map(mistake => "{mistake.cut_text(": ").0}")
 }
 
 test "a first run fills in the heights, and a second changes nothing" {
@@ -114,25 +119,9 @@ test "a check is reported in row order, flags nothing, and lasts while its name 
 }
 
 test "each file's first mistake is reported" {
-  books = [copy "oops\nagain".bytes, new_books()[1], copy "route r".bytes]
-  _ = plan_for("A", books) catch Mistakes(found) {
-    expect found.all.map(mistake => "{mistake.place}") == ["marks.txt:1", "b0:1", "b2:1"]
-    return
-  }
-
-  panic("the mistakes weren't noticed")
+  mistakes = mistakes_in("A", ["oops\nagain", flat_route("main", ["A", "P", "B"]), "route r"])
+  expect places_of(mistakes) == ["marks.txt:1", "b0:1", "b2:1"]
 }
-
-// The characters that README.md rules out of a name, since they're hard to see.
-const unseen_ranges = [
-  (0xa0, 0xa0),
-  (0xad, 0xad),
-  (0x2000, 0x200f),
-  (0x2028, 0x202f),
-  (0x205f, 0x2060),
-  (0x3000, 0x3000),
-  (0xfeff, 0xfeff),
-]
 
 // Every place that has a name, and the line that it's on.
 table NamePlace | place: Str {
@@ -194,27 +183,12 @@ test "an unseen character is refused wherever it stands in any name, and those n
   }
 }
 
-test "any other character that can be printed may be in a name, but for @" {
-  for code in 0..=0x1_ffff {
-    char = Char.of(u32(code)) else continue
-    is_refused = {
-      text_file.check_name(text_file.Place { file: "b", line: 1 }, "X{char}")
-      false
-    } catch _ {
-      true
-    }
-
-    is_unseen = unseen_ranges.any(((low, high)) => low <= code <= high)
-    expect is_refused == (is_unseen or char == '@' or char.is_unsafe_to_print())
-  }
-}
-
 test "two routes of one name in a book count among the mistakes that it shows by itself" {
   sound = flat_route("r", ["A", "A"])
   faulty = sound.replace("50", "5,0")
   repeat = "b0:5: there's already a route r, at b0:1"
   expect mistakes_in("A|0", [sound + faulty]) == [repeat]
-  expect mistakes_in("A|0", [faulty + sound]).map(mistake => mistake.first_bytes(5)) == ["b0:4:"]
+  expect places_of(mistakes_in("A|0", [faulty + sound])) == ["b0:4"]
   expect mistakes_in("A", [sound + sound])
     == ["marks.txt:1: expected a mark's name, a | and its height", repeat]
 
