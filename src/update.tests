@@ -195,3 +195,15 @@ test "two routes of one name in a book count among the mistakes that it shows by
   // By itself, it doesn't keep the other names from being checked.
   expect mistakes_in("A|0", [sound + sound, flat_route("s", ["A", "X"])]).size == 2
 }
+
+test "while a file can't be read, only a book's own first repeat is named, after the other mistakes" {
+  sound = flat_route("r", ["A", "A"])
+  expect places_of(mistakes_in("A|0", [sound.repeat(3), sound])) == ["b0:5", "b0:9", "b1:1"]
+  expect places_of(mistakes_in("A|0", [sound.repeat(3), sound, "oops"])) == ["b2:1", "b0:5"]
+  expect places_of(mistakes_in("A|0", [sound + sound + "oops", "oops"])) == ["b0:5", "b1:1"]
+}
+
+test "a title's other mistake is named before its repeated name" {
+  expect mistakes_in("A|0", [flat_route("r", ["A", "A"]) + "route r"])
+    == ["b0:5: the route r has no table"]
+}
