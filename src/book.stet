@@ -225,23 +225,6 @@ pub fn parse(file: Str, contents: [u8]) -> List<Route> {
   routes
 }
 
-// Finds the first title that has the name of an earlier one, even in a book that can't be parsed.
-pub fn find_repeated_route(file: Str, contents: [u8]) -> text_file.Mistake? {
-  var first_uses = Map<Text, Place>()
-  for line in text_file.lines_to_judge(file, contents) {
-    title = outline.title_in(line) else continue
-    name = title.name.utf8_lossy()
-    if first_uses.get(name) is some(first) { return repeated_route(line.place, name, first) }
-    first_uses[name] = line.place
-  }
-
-  none
-}
-
-pub fn repeated_route(place: Place, name: Str, first: Place) -> text_file.Mistake {
-  place.mistake("there's already a route {name}, at {first}")
-}
-
 fn parse_route(title: Line, table: [Line]) -> Route {
   claim if succeeds { result.place == title.place and not title.bytes.has('|') }
   claim if succeeds { is_title(title.bytes, result.name, result.tolerance) }

@@ -1,6 +1,7 @@
+import ./inputs { BookFile }
 import ./marks
 import ./samples { flat_route, route }
-import ./update { BookFile }
+import ./update
 
 fn listing_of(official: Str, books: [(Text, Text)]) -> Listing {
   update.list_heights(official, books.map(book => BookFile { name: book.0, contents: book.1 }))
@@ -69,5 +70,7 @@ test "a height that marks.txt would refuse is left out" {
 
 test "a name that starts with a byte-order mark, which a reader would drop, is never listed" {
   name = "\u{feff}{each("", "P", "#3", "# P", " P", "\u{feff}P")}"
-  expect lines_of("A|0", [flat_route("loop", ["A", name, "P", "A"])]) fails network.Mistakes { .. }
+  expect lines_of("A|0", [flat_route("loop", ["A", name, "P", "A"])]) fails text_file.Mistakes {
+    ..,
+  }
 }

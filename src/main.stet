@@ -4,9 +4,10 @@ import file_changes
 import io
 import printf
 import ./folder
+import ./inputs { BookFile }
 import ./layout
-import ./network { Mistakes }
-import ./update { BookFile }
+import ./text_file { Mistakes }
+import ./update
 
 // Whatever is saved has the readings and remarks of the file that it replaces.
 claim before file_changes.Snapshot.replace_if_unchanged(seen, _, saved, _) {

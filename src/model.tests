@@ -1,7 +1,8 @@
 // Compares whole runs with a slow, plain model, on generated networks of surveys. The model is
 // written from SPEC.md and README.md, and calls none of the program's code.
+import ./inputs { BookFile }
 import ./samples
-import ./update { BookFile }
+import ./update
 
 // The numbers are small, so that routes fall on both sides of their limits, and crest points on
 // both sides of their design heights.

@@ -1,8 +1,9 @@
 // Finds where each route's two known heights come from, and which routes have to go first.
 import graph
 import ./book { Point, Route }
+import ./inputs { have_own_names }
 import ./marks { Marks }
-import ./text_file { Mistake, Place }
+import ./text_file { Mistake, Mistakes, Place }
 import ./units { Level }
 
 // One of the turning points of a route, which is given by its position in a list. The point goes
@@ -13,8 +14,6 @@ pub data PointId { route: Size, legs_before: Size }
 pub type Anchor = mark(Level) | surveyed(PointId)
 
 pub data Survey { route: Route, start: Anchor, end: Anchor }
-
-pub data Mistakes { all: List<Mistake> }
 
 // Whether an end of a route means this official mark, or this point of this route.
 spec fn names_mark(end: Point, official: Marks) -> Bool {
@@ -68,12 +67,6 @@ pub spec fn is_tied(survey: Survey, official: Marks, routes: [Route]) -> Bool {
 
 pub spec fn routes_of(surveys: [Survey]) -> [Route] { surveys.map(survey => survey.route) }
 
-pub spec fn have_own_names(routes: [Route]) -> Bool {
-  every later in 0..routes.size {
-    every earlier in 0..later { routes[earlier].name != routes[later].name }
-  }
-}
-
 // Each of the routes is in one survey, and nothing else is.
 pub spec fn are_surveys_of(surveys: [Survey], routes: [Route]) -> Bool {
   surveys.size == routes.size
@@ -119,7 +112,7 @@ fn tie_ends(official: Marks, routes: [Route]) -> List<Survey> {
     }
   }
 
-  var mistakes = naming_mistakes(official, routes), surveys = List<Survey>()
+  var mistakes = inputs.naming_mistakes(official, routes), surveys = List<Survey>()
   index = PointIndex.new(routes)
   sights = find_sights(routes)
   for at, route in routes {
@@ -138,31 +131,6 @@ fn tie_ends(official: Marks, routes: [Route]) -> List<Survey> {
 
   if not mistakes.is_empty() { fail Mistakes { all: mistakes } }
   surveys
-}
-
-fn naming_mistakes(official: Marks, routes: [Route]) -> List<Mistake> {
-  claim if result.is_empty() { have_own_names(routes) }
-
-  var mistakes = List<Mistake>(), first_uses = Map<Text, Place>()
-  for route in routes {
-    if first_uses.get(route.name) is some(first) {
-      mistakes.push(book.repeated_route(route.place, route.name, first))
-    } else {
-      first_uses[route.name] = route.place
-    }
-
-    for point in route.points[1..route.points.size - 1] {
-      if point.sight is none and official.has(point.name) {
-        mistakes.push(
-          point.place.mistake(
-            "{point.name} is an official mark, so end the route here and start another"
-          )
-        )
-      }
-    }
-  }
-
-  mistakes
 }
 
 // The routes' turning points, which are all but their ends and their sights. The key is a point's

@@ -18,6 +18,9 @@ pub Mistake is Shown {
 
 pub fn Place.mistake(self, message: Str) -> Mistake { Mistake { place: self, message } }
 
+// All that a refused run has found.
+pub data Mistakes { all: List<Mistake> }
+
 pub data Line { place: Place, bytes: [u8] }
 
 const byte_order_mark: [u8] = [0xef, 0xbb, 0xbf]

@@ -4,15 +4,13 @@ part proofs/update
 import ./book { Route }
 import ./cascade { Outcome }
 import ./entries { Entry }
+import ./inputs { BookFile }
 import ./layout
 import ./listing { Listing }
 import ./marks { Marks }
-import ./network { Mistakes, Survey }
+import ./network { Survey }
 import ./report { Report }
 import ./rewrite
-import ./text_file { Mistake }
-
-pub data BookFile { name: Text, contents: [u8] }
 
 pub data Plan {
   new_contents: List<List<u8>>,  // one for each book, in the order that they were given
@@ -30,7 +28,7 @@ spec fn Plan.is_calculated_from(self, marks_file: [u8], books: [BookFile]) -> Bo
   })
     and marks.are_read_from(@official, marks_file)
     and network.are_tied(@surveys, @official)
-    and network.have_own_names(network.routes_of(@surveys))
+    and inputs.have_own_names(network.routes_of(@surveys))
     and network.is_in_order(@surveys)
     and cascade.are_settled(@surveys, @outcomes)
 }
@@ -80,7 +78,7 @@ pub fn plan(marks_file: [u8], books: [BookFile]) -> Plan {
     result.report.has_flags() == any outcome in result.outcomes { not outcome.is_accepted() }
   }
 
-  files = parse_files(marks_file, books)
+  files = inputs.parse(marks_file, books)
   surveys = network.link(files.official, files.routes)
   outcomes = cascade.recalculate(surveys)
   report = report_on(surveys, outcomes, files.official)
@@ -119,7 +117,7 @@ pub fn plan(marks_file: [u8], books: [BookFile]) -> Plan {
 
 // Works out the same heights as `plan`, and fails with the same mistakes, but fills in no book.
 pub fn list_heights(marks_file: [u8], books: [BookFile]) -> Listing {
-  files = parse_files(marks_file, books)
+  files = inputs.parse(marks_file, books)
   surveys = network.link(files.official, files.routes)
   Listing.new(surveys, cascade.recalculate(surveys))
 }
@@ -135,7 +133,7 @@ pub fn list_agrees_with_run(marks_file: [u8], books: [BookFile]) -> ProofOnly<Bo
 }
 
 fn positions_by_name(surveys: [Survey]) -> Map<Text, Size> {
-  proved require network.have_own_names(network.routes_of(surveys))
+  proved require inputs.have_own_names(network.routes_of(surveys))
   claim every at, survey in surveys { result.get(survey.route.name) == at }
 
   var positions = Map<Text, Size>()
@@ -192,43 +190,4 @@ fn fill_book(
   }
 
   rewrite.apply(file.contents, replacements)
-}
-
-// The routes of all the books are in one list, and each book's lie between two of the bounds.
-data Files { official: Marks, routes: List<Route>, bounds: List<Size> }
-
-fn Files.routes_of(self, book_number: Size) -> [Route] {
-  @routes[@bounds[book_number]..@bounds[book_number + 1]]
-}
-
-// Fails with the first mistake of each file that has one.
-fn parse_files(marks_file: [u8], books: [BookFile]) -> Files {
-  claim if succeeds { marks.are_read_from(result.official, marks_file) }
-  claim if succeeds { has_books(result.routes, result.bounds, books) }
-
-  var mistakes = List<Mistake>(), official: Marks = Map()
-  { official = marks.parse(marks_file) } catch mistake { mistakes.push(mistake) }
-  var routes = List<Route>(), bounds: List<Size> = [0]
-  for at, file in books {
-    invariant if mistakes.is_empty() {
-      marks.are_read_from(official, marks_file) and has_books(routes, bounds, books[..at])
-    }
-
-    routes.append(book.parse(file.name, file.contents)) catch mistake { mistakes.push(mistake) }
-    bounds.push(routes.size)
-  }
-
-  if not mistakes.is_empty() {
-    // The routes won't be linked, which is where a name that's used twice would come to light.
-    repeats = books.filter_map(file => book.find_repeated_route(file.name, file.contents))
-    fail Mistakes { all: first_of_each_file(mistakes + repeats) }
-  }
-
-  Files { official, routes, bounds }
-}
-
-fn first_of_each_file(mistakes: [Mistake]) -> List<Mistake> {
-  mistakes
-    .group_by(mistake => mistake.place.file)
-    .map((_, own) => own.min_by(mistake => mistake.place.line) else panic("no group is empty"))
 }

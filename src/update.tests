@@ -1,5 +1,5 @@
 import ./samples { flat_route, route }
-import ./text_file { unseen_ranges }
+import ./text_file { Mistakes, unseen_ranges }
 
 // The spur's book comes first, though it has to be recalculated last.
 fn new_books() -> List<List<u8>> {

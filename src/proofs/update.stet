@@ -14,18 +14,6 @@ spec fn is_laid_out(
   }
 }
 
-spec fn has_books(routes: [Route], bounds: [Size], books: [BookFile]) -> Bool {
-  bounds.size == books.size + 1
-    and bounds[books.size] == routes.size
-    and (every at, file in books {
-      bounds[at] <= bounds[at + 1] <= routes.size
-        and book.are_read_from(routes[bounds[at]..bounds[at + 1]], file.name, file.contents)
-    })
-    and every position in 0..routes.size {
-      any at in 0..books.size { bounds[at] <= position < bounds[at + 1] }
-    }
-}
-
 spec fn is_filled(
   route: Route,
   positions: Map<Text, Size>,
