@@ -15,34 +15,45 @@ pub fn File.contents(self) -> [u8] { @snapshot.bytes else panic("a File exists")
 // Makes other runs on this folder wait until the result is dropped.
 pub fn lock(folder: Path) -> io.Lock { io.lock("{folder}/") }
 
-// Lists of marks besides the folder's own, by their paths in it. A run wouldn't use their heights.
-pub data OtherMarks { names: List<Text> }
+// What keeps a folder from being used, whatever its files say.
+pub type Problem =
+  | other_marks(List<OtherMarks>)
+  | bad_marks_link  // its own list of marks is a link that leads to nothing that a run may read
+  | stray_link(name: Text)  // there may be books behind it that a run wouldn't read
+  | no_books
+
+// A list of marks besides the folder's own, by its path in it. A run wouldn't use its heights.
+pub data OtherMarks { name: Text, location: MarksLocation }
+pub type MarksLocation = in_subfolder | beside_own
 
 // Returns all that's in the folder and below it, and isn't hidden.
 pub fn list(folder: Path) -> List<io.WalkEntry> {
   var entries = io.walk(folder, enter: below => not is_hidden(below))
   entries.retain(entry => not is_hidden(entry.name))
   has_own = entries.any(entry => entry.name == marks.file_name)
-  others =
-    entries.filter(entry => entry.stat.kind is not :folder and is_other_marks(entry.name, has_own))
-  if not others.is_empty() { fail OtherMarks { names: others.map(entry => entry.name) } }
+  others = entries.filter_map(entry => as_other_marks(entry, has_own))
+  if not others.is_empty() { fail Problem.other_marks(others) }
   entries
 }
 
-// On a disk that ignores capitals, a Marks.TXT by itself is the folder's own list.
-fn is_other_marks(name: Str, has_own: Bool) -> Bool {
+fn as_other_marks(entry: io.WalkEntry, has_own: Bool) -> OtherMarks? {
+  if entry.stat.kind is :folder { return none }
+  name = entry.name
   lower = name.lower_ascii()
-  lower.ends_with("/{marks.file_name}")
-    or (has_own and lower == marks.file_name and name != marks.file_name)
-}
+  if lower.ends_with("/{marks.file_name}") { return OtherMarks { name, location: :in_subfolder } }
 
-// The folder's own list of marks is a link, which doesn't lead to anything that a run may read.
-pub data BadMarksLink {}
+  // On a disk that ignores capitals, a Marks.TXT by itself is the folder's own list.
+  if has_own and lower == marks.file_name and name != marks.file_name {
+    return OtherMarks { name, location: :beside_own }
+  }
+
+  none
+}
 
 pub fn read_marks(folder: Path) -> File {
   path: Path = "{folder}/{marks.file_name}"
   if io.stat_no_follow(path)?.kind is some(:link) and not can_follow(folder, marks.file_name) {
-    fail BadMarksLink {}
+    fail Problem.bad_marks_link
   }
 
   read_file(path, marks.file_name)
@@ -78,9 +89,6 @@ fn can_follow(folder: Path, link_name: Str) -> Bool {
   true
 }
 
-// A link behind which there may be books that a run wouldn't read.
-pub data StrayLink { name: Text }
-
 // Reads every book in the folder's list, so that no dependent survey is left out.
 pub fn read_books(take entries: List<io.WalkEntry>) -> List<File> {
   var books = List<File>()
@@ -88,7 +96,7 @@ pub fn read_books(take entries: List<io.WalkEntry>) -> List<File> {
     if not entry.name.lower_ascii().ends_with(".book") {
       if entry.stat.kind is :link
           and not is_walked(entry.name, file_details.link_target(entry.path)) {
-        fail StrayLink { name: entry.name }
+        fail Problem.stray_link(entry.name)
       }
 
       continue
@@ -100,6 +108,7 @@ pub fn read_books(take entries: List<io.WalkEntry>) -> List<File> {
     books.push(read_file(entry.path, entry.name))
   }
 
+  if books.is_empty() { fail Problem.no_books }
   books
 }
 
@@ -130,6 +139,8 @@ fn read_file(path: Path, name: Str) -> File {
   if snapshot.bytes is none { fail io.error(path, :missing) }
   File { name, path, snapshot }
 }
+
+pub data UnsavedBook { name: Text, cause: io.Error }
 
 // Replaces the whole file in one step. Fails if it was edited since it was read, or is still open.
 pub fn File.save(self, contents: [u8]) {

@@ -2,10 +2,10 @@
 import cli
 import file_changes
 import io
-import printf
-import ./folder
+import ./folder { UnsavedBook }
 import ./inputs { BookFile }
 import ./layout
+import ./messages
 import ./text_file { Mistakes }
 import ./update
 
@@ -44,8 +44,6 @@ const exit_flagged: u8 = 1
 const exit_refused: u8 = 2
 const exit_unfinished: u8 = 3
 
-data NoBooks {}
-data UnsavedBook { name: Text, cause: io.Error }
 data Summary { lines: List<Text>, has_flags: Bool, unsaved: List<UnsavedBook> = [] }
 
 spec fn is_saved_as(book: folder.File, contents: [u8]) -> Bool {
@@ -90,10 +88,7 @@ spec fn are_as_read(official: [u8], given: [BookFile]) -> Bool {
 // Returns the marks and the books. The caller holds the folder's lock.
 fn read_folder(path: Path) -> (folder.File, List<folder.File>) {
   listed = folder.list(path)
-  marks = folder.read_marks(path)
-  books = folder.read_books(listed)
-  if books.is_empty() { fail NoBooks {} }
-  (marks, books)
+  (folder.read_marks(path), folder.read_books(listed))
 }
 
 fn update_books(path: Path, is_dry_run: Bool) -> Summary {
@@ -204,31 +199,24 @@ fn Options.path(self) -> Path {
   if kept.is_empty() { "{given}/" } else { "{kept}" }
 }
 
-fn complain(message: Str) {
-  io.print_error("levelbook: {printf.replace_control_chars(message)}")
-}
-
-fn stop(exit_code: u8, message: Str) -> u8 {
-  complain(message)
-  exit_code
-}
-
-fn UnsavedBook.complaint(self) -> Text {
-  advice = match @cause.reason {
-    :denied | :read_only => "make it writable, as well as its folder, and run again"
-    :busy => "close the program that has it open, and run again"
-    else => "run again to finish"
+// Prints the summary, and returns the run's exit code.
+fn finish(summary: Summary, is_list: Bool) -> u8 {
+  var is_finished = summary.unsaved.is_empty()
+  messages.print_lines(summary.lines, has_more_to_say: not is_finished) catch e {
+    messages.complain("the report is incomplete: {e}")
+    is_finished = false
   }
 
-  "{@name} still needs its change; {advice} ({@cause.unquoted()})"
-}
+  for book in summary.unsaved { messages.name_unsaved(book) }
+  if not is_finished { return exit_unfinished }
+  if not summary.has_flags { return 0 }
+  if is_list {
+    messages.complain(
+      "routes that are OUT OF TOLERANCE or NOT UPDATED aren't listed; --dry-run names them"
+    )
+  }
 
-// This doesn't use with_stdout, where a closed pipe would end the run before the books are named.
-fn report_unsaved(summary: Summary) -> u8 {
-  text = summary.lines.map(line => "{printf.replace_control_chars(line)}\n").join("")
-  io.write_stdout(text) catch e { complain("the report is incomplete: {e}") }
-  for book in summary.unsaved { complain(book.complaint()) }
-  exit_unfinished
+  exit_flagged
 }
 
 fn main() -> u8 {
@@ -267,49 +255,15 @@ fn main() -> u8 {
     if options.list { list_heights(path) } else { update_books(path, options.dry_run) }
   } catch failure {
     match failure {
-      io.Error(cause) => return stop(exit_refused, "{cause.unquoted()}")
-      NoBooks(_) => return stop(exit_refused, "the folder has no field books (*.book)")
-      folder.OtherMarks(others) => {
-        for name in others.names {
-          advice = if name.has('/') {
-            "merge the two, rename this one, or run the subfolder by itself"
-          } else {
-            "merge the two, or rename this one"
-          }
-
-          complain("{name}: only FOLDER's own marks.txt counts; {advice}")
-        }
-
-        return exit_refused
-      }
-      folder.BadMarksLink(_) => return stop(
-        exit_refused,
-        "marks.txt: this is a link that can't be followed; put a copy of the file in its place",
-      )
-      folder.StrayLink(link) => return stop(
-        exit_refused,
-        "{link.name}: this link may lead to books that wouldn't be updated; "
-          + "put what it leads to in its place, or start its name with a dot",
-      )
-      Mistakes(found) => {
-        for mistake in found.all { io.print_error(printf.replace_control_chars("{mistake}")) }
-        return stop(exit_refused, "no book was changed")
-      }
+      io.Error(cause) => messages.complain("{cause.unquoted()}")
+      folder.Problem(problem) => messages.explain_problem(problem)
+      Mistakes(found) => messages.name_mistakes(found)
     }
+
+    return exit_refused
   }
 
-  if not summary.unsaved.is_empty() { return report_unsaved(summary) }
-
-  // This comes after the saves, so that a closed pipe can't end the run halfway through them.
-  io.with_stdout(add => {
-    for line in summary.lines { add("{printf.replace_control_chars(line)}\n") }
-  }) catch e {
-    return stop(exit_unfinished, "the report is incomplete: {e}")
-  }
-
-  if options.list and summary.has_flags {
-    complain("routes that are OUT OF TOLERANCE or NOT UPDATED aren't listed; --dry-run names them")
-  }
-
-  if summary.has_flags { exit_flagged } else { 0 }
+  // Nothing is printed until now, so that a closed pipe can't end the run halfway through the
+  // saves.
+  finish(summary, is_list: options.list)
 }
