@@ -44,6 +44,7 @@ const exit_flagged: u8 = 1
 const exit_refused: u8 = 2
 const exit_unfinished: u8 = 3
 
+data Saves { saved: List<Text> = [], unsaved: List<UnsavedBook> = [] }
 data Summary { lines: List<Text>, has_flags: Bool, unsaved: List<UnsavedBook> = [] }
 
 spec fn is_saved_as(book: folder.File, contents: [u8]) -> Bool {
@@ -91,6 +92,10 @@ fn read_folder(path: Path) -> (folder.File, List<folder.File>) {
   (folder.read_marks(path), folder.read_books(listed))
 }
 
+fn as_inputs(books: [folder.File]) -> List<BookFile> {
+  books.map(book => BookFile { name: book.name, contents: book.contents() })
+}
+
 fn update_books(path: Path, is_dry_run: Bool) -> Summary {
   claim if is_dry_run { folder.File.save never called }
 
@@ -132,32 +137,36 @@ fn update_books(path: Path, is_dry_run: Bool) -> Summary {
 
   _lock = folder.lock(path)
   (marks, books) = read_folder(path)
-  plan = update.plan(
-    marks.contents(),
-    books.map(book => BookFile { name: book.name, contents: book.contents() }),
-  )
+  plan = update.plan(marks.contents(), as_inputs(books))
   changed =
     List.filled_by(books.size, at => at).filter(at => books[at].contents() != plan.new_contents[at])
-  if not is_dry_run { folder.sync_folders(books) }
+  saves = if is_dry_run { Saves {} } else { save_books(books, plan.new_contents, changed) }
+  changes = messages.change_lines(changed.map(at => books[at].name), saves.saved, is_dry_run)
+  Summary {
+    lines: plan.report.to_lines() + changes,
+    has_flags: plan.report.has_flags(),
+    unsaved: saves.unsaved,
+  }
+}
 
-  var lines = plan.report.to_lines(), unsaved = List<UnsavedBook>()
+// Tries to save the book at each of the positions in `changed`, whatever becomes of the others.
+fn save_books(books: [folder.File], new_contents: [List<u8>], changed: [Int]) -> Saves {
+  folder.sync_folders(books)
+  var saves = Saves {}
   for done, at in changed {
-    invariant is_dry_run or every earlier in changed[..done] {
-      is_dealt_with(books[earlier], plan.new_contents[earlier], unsaved)
+    invariant every earlier in changed[..done] {
+      is_dealt_with(books[earlier], new_contents[earlier], saves.unsaved)
     }
 
-    if not is_dry_run {
-      books[at].save(plan.new_contents[at]) catch cause {
-        unsaved.push(UnsavedBook { name: books[at].name, cause })
-        continue
-      }
+    books[at].save(new_contents[at]) catch cause {
+      saves.unsaved.push(UnsavedBook { name: books[at].name, cause })
+      continue
     }
 
-    lines.push("{if is_dry_run { "would update" } else { "updated" }} {books[at].name}")
+    saves.saved.push(books[at].name)
   }
 
-  if changed.is_empty() { lines.push("no book needed a change") }
-  Summary { lines, has_flags: plan.report.has_flags(), unsaved }
+  saves
 }
 
 fn list_heights(path: Path) -> Summary {
@@ -179,10 +188,7 @@ fn list_heights(path: Path) -> Summary {
 
   _lock = folder.lock(path)
   (marks, books) = read_folder(path)
-  listing = update.list_heights(
-    marks.contents(),
-    books.map(book => BookFile { name: book.name, contents: book.contents() }),
-  )
+  listing = update.list_heights(marks.contents(), as_inputs(books))
   Summary { lines: listing.to_lines(), has_flags: listing.has_flags }
 }
 

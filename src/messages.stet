@@ -11,6 +11,13 @@ pub fn print_lines(lines: [Text], has_more_to_say: Bool) {
   if has_more_to_say { io.write_stdout(text) } else { io.with_stdout(add => add(text)) }
 }
 
+// The report's last lines, which name the books that were saved, or in a dry run would be.
+pub fn change_lines(changed: [Text], saved: [Text], is_dry_run: Bool) -> List<Text> {
+  if changed.is_empty() { return ["no book needed a change"] }
+  if is_dry_run { return changed.map(name => "would update {name}") }
+  saved.map(name => "updated {name}")
+}
+
 pub fn complain(message: Str) { print_error("levelbook: {message}") }
 
 fn print_error(line: Str) { io.print_error(printf.replace_control_chars(line)) }
