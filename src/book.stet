@@ -33,6 +33,12 @@ pub fn Route.start(self) -> read Point { @points[0] }
 
 pub fn Route.end(self) -> read Point { @points[@points.size - 1] }
 
+// A turning point ends one leg and starts the next, so it's neither an end of its route nor a
+// sight.
+pub fn Route.has_turning_point_at(self, position: Size) -> Bool {
+  0 < position < @points.size - 1 and @points[position].sight is none
+}
+
 const default_tolerance: Tolerance = 120
 
 // A line that isn't a row may have been meant as a remark, even if it has a bar.

@@ -83,8 +83,8 @@ pub fn naming_mistakes(official: Marks, routes: [Route]) -> List<Mistake> {
     }
 
     if repeats.get(at) is some(repeat) { mistakes.push(repeat) }
-    for point in route.points[1..route.points.size - 1] {
-      if point.sight is none and official.has(point.name) {
+    for position, point in route.points {
+      if route.has_turning_point_at(position) and official.has(point.name) {
         mistakes.push(
           point.place.mistake(
             "{point.name} is an official mark, so end the route here and start another"

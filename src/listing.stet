@@ -154,11 +154,10 @@ fn find_names(surveys: [Survey]) -> NamedRows {
   for at, survey in surveys {
     invariant are_found(rows, surveys, at, 0)
 
-    for position in 1..survey.route.points.size - 1 {
+    for position, point in survey.route.points {
       invariant are_found(rows, surveys, at, position)
 
-      point = survey.route.points[position]
-      if point.sight is not none { continue }
+      if not survey.route.has_turning_point_at(position) { continue }
       row: (Size, Size)? = if rows.has(point.name) { none } else { (at, position) }
       rows[point.name] = row
     }

@@ -174,12 +174,11 @@ fn PointIndex.new(routes: [Route]) -> PointIndex {
     invariant index.is_sound(routes)
     invariant every done in 0..at { index.covers(routes[done], done, routes[done].points.size) }
 
-    for position in 1..route.points.size - 1 {
+    for position, point in route.points {
       invariant index.is_sound(routes) and index.covers(route, at, position)
       invariant every done in 0..at { index.covers(routes[done], done, routes[done].points.size) }
 
-      point = route.points[position]
-      if point.sight is not none { continue }
+      if not route.has_turning_point_at(position) { continue }
       id = PointId { route: at, legs_before: point.legs_before }
       index.add((point.name, none), id)
       index.add((point.name, route.name), id)
