@@ -125,7 +125,7 @@ fn find_repeats(names: [RouteName]) -> Map<Size, Mistake> {
 
   claim every at, _ in result { at < names.size }
 
-  var repeats = Map<Size, Mistake>(), first_uses = Map<Text, Size>()
+  var repeats = Map<Size, Mistake>(), first_uses = Map<Str, Size>()
   for at, name in names {
     if first_uses.get(name.text) is some(first) {
       repeats[at] =

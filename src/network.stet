@@ -15,23 +15,30 @@ pub type Anchor = mark(Level) | surveyed(PointId)
 
 pub data Survey { route: Route, start: Anchor, end: Anchor }
 
+// How an end of a route refers to a point: as "NAME", or as "NAME @ ROUTE".
+data Reference { name: Str, route: Str? }
+
+fn references_to(point: Point, route: Route) -> [Reference; 2] {
+  [Reference { name: point.name, route: none }, Reference { name: point.name, route: route.name }]
+}
+
 // Whether an end of a route means this official mark, or this point of this route.
 spec fn names_mark(end: Point, official: Marks) -> Bool {
   end.source_route is none and official.has(end.name)
 }
 
 spec fn names_point(end: Point, route: Route, position: Int) -> Bool {
-  answers_to(route, position, (end.name, end.source_route))
+  answers_to(route, position, Reference { name: end.name, route: end.source_route })
 }
 
-spec fn answers_to(route: Route, position: Int, key: (Text, Text?)) -> Bool {
+spec fn answers_to(route: Route, position: Int, key: Reference) -> Bool {
   0 < position < route.points.size - 1
     and route.points[position].sight is none
-    and route.points[position].name == key.0
-    and (key.1 is none or key.1 == route.name)
+    and route.points[position].name == key.name
+    and (key.route is none or key.route == route.name)
 }
 
-spec fn is_known_as(route: Route, legs_before: Int, key: (Text, Text?)) -> Bool {
+spec fn is_known_as(route: Route, legs_before: Int, key: Reference) -> Bool {
   any position, point in route.points {
     answers_to(route, position, key) and point.legs_before == legs_before
   }
@@ -44,7 +51,10 @@ pub spec fn is_anchor_of(anchor: Anchor, end: Point, official: Marks, routes: [R
     :mark(height) => names_mark(end, official) and official.get(end.name) == height
     :surveyed(id) => not names_mark(end, official)
       and id.route < routes.size
-      and is_known_as(routes[id.route], id.legs_before, (end.name, end.source_route))
+      and is_known_as(routes[id.route], id.legs_before, Reference {
+        name: end.name,
+        route: end.source_route,
+      })
       and every at, route in routes {
         every position, point in route.points {
           if names_point(end, route, position) {
@@ -114,7 +124,6 @@ fn tie_ends(official: Marks, routes: [Route]) -> List<Survey> {
 
   var mistakes = inputs.naming_mistakes(official, routes), surveys = List<Survey>()
   index = PointIndex.new(routes)
-  sights = find_sights(routes)
   for at, route in routes {
     invariant if mistakes.is_empty() {
       surveys.size == at and every done, survey in surveys {
@@ -122,8 +131,8 @@ fn tie_ends(official: Marks, routes: [Route]) -> List<Survey> {
       }
     }
 
-    start = find_anchor(route.start(), official, routes, index, sights, edit mistakes)
-    end = find_anchor(route.end(), official, routes, index, sights, edit mistakes)
+    start = find_anchor(route.start(), official, routes, index, edit mistakes)
+    end = find_anchor(route.end(), official, routes, index, edit mistakes)
     if (start, end) is (some(from), some(to)) {
       surveys.push(Survey { route, start: from, end: to })
     }
@@ -133,19 +142,20 @@ fn tie_ends(official: Marks, routes: [Route]) -> List<Survey> {
   surveys
 }
 
-// The routes' turning points, which are all but their ends and their sights. The key is a point's
-// name and its route's. Each is also listed with no route, so that either way of naming it is one
-// lookup.
-type PointIndex { points: Map<(Text, Text?), List<PointId>> }
+// What each reference could mean. The sights are only there to explain why an end is refused.
+type PointIndex {
+  turning_points: Map<Reference, List<PointId>>,
+  first_sights: Map<Reference, Place>,
+}
 
-spec fn PointIndex.lists(self, key: (Text, Text?), route: Int, point: Point) -> Bool {
-  @points.get(key) is some(ids)
+spec fn PointIndex.lists(self, key: Reference, route: Int, point: Point) -> Bool {
+  @turning_points.get(key) is some(ids)
     and any id in ids { id.route == route and id.legs_before == point.legs_before }
 }
 
 // Whatever is listed under a key answers to it.
 spec fn PointIndex.is_sound(self, routes: [Route]) -> Bool {
-  every key, ids in @points {
+  every key, ids in @turning_points {
     every id in ids {
       id.route < routes.size and is_known_as(routes[id.route], id.legs_before, key)
     }
@@ -157,7 +167,8 @@ spec fn PointIndex.covers(self, route: Route, at: Int, end: Int) -> Bool {
   every position in 1..min(end, route.points.size - 1) {
     point = route.points[position]
     if point.sight is none {
-      @lists((point.name, none), at, point) and @lists((point.name, route.name), at, point)
+      @lists(Reference { name: point.name, route: none }, at, point)
+        and @lists(Reference { name: point.name, route: route.name }, at, point)
     }
   }
 }
@@ -169,43 +180,35 @@ spec fn PointIndex.is_of(self, routes: [Route]) -> Bool {
 fn PointIndex.new(routes: [Route]) -> PointIndex {
   claim result.is_of(routes)
 
-  var index = PointIndex { points: Map() }
+  var index = PointIndex { turning_points: Map(), first_sights: Map() }
   for at, route in routes {
     invariant index.is_sound(routes)
     invariant every done in 0..at { index.covers(routes[done], done, routes[done].points.size) }
 
-    for position, point in route.points {
+    for position in 0..route.points.size {
       invariant index.is_sound(routes) and index.covers(route, at, position)
       invariant every done in 0..at { index.covers(routes[done], done, routes[done].points.size) }
 
-      if not route.has_turning_point_at(position) { continue }
-      id = PointId { route: at, legs_before: point.legs_before }
-      index.add((point.name, none), id)
-      index.add((point.name, route.name), id)
+      index.add(route, at, position)
     }
   }
 
   index
 }
 
-fn PointIndex.add(edit self, take key: (Text, Text?), id: PointId) {
-  @points.get_or_insert(key, []).push(id)
-}
+// Enters the point at this position of the route, which is number `at` among the routes.
+fn PointIndex.add(edit self, route: Route, at: Size, position: Size) {
+  from route
 
-// Where the first sight of each name is, under the same keys as in a PointIndex.
-type SightPlaces = Map<(Text, Text?), Place>
-
-fn find_sights(routes: [Route]) -> SightPlaces {
-  var places: SightPlaces = Map()
-  for route in routes {
-    for point in route.points {
-      if point.sight is none { continue }
-      _ = places.get_or_insert((point.name, none), point.place)
-      _ = places.get_or_insert((point.name, route.name), point.place)
+  point = route.points[position]
+  for reference in references_to(point, route) {
+    if route.has_turning_point_at(position) {
+      id = PointId { route: at, legs_before: point.legs_before }
+      @turning_points.get_or_insert(reference, []).push(id)
+    } else if point.sight is not none {
+      _ = @first_sights.get_or_insert(reference, point.place)
     }
   }
-
-  places
 }
 
 // Adds to the mistakes if there's no such anchor, or more than one.
@@ -214,7 +217,6 @@ fn find_anchor(
   official: Marks,
   routes: [Route],
   index: PointIndex,
-  sights: SightPlaces,
   edit mistakes: List<Mistake>,
 ) -> Anchor? {
   proved require index.is_of(routes)
@@ -222,10 +224,11 @@ fn find_anchor(
   claim if result is some(anchor) { is_anchor_of(anchor, end, official, routes) }
 
   if end.source_route is none and official.get(end.name) is some(height) { return :mark(height) }
-  if index.points.get((end.name, end.source_route)) is some(found) {
+  reference = Reference { name: end.name, route: end.source_route }
+  if index.turning_points.get(reference) is some(found) {
     if found.size == 1 { return :surveyed(found[0]) }
     mistakes.push(ambiguous(end, routes[found[0].route], routes[found[1].route]))
-  } else if sights.get((end.name, end.source_route)) is some(sight) {
+  } else if index.first_sights.get(reference) is some(sight) {
     mistakes.push(only_a_sight(end, sight))
   } else {
     mistakes.push(unknown(end))
