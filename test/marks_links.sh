@@ -1,26 +1,30 @@
 #!/bin/sh
-# Tries every chain of one or two steps from marks.txt, with each way to write a link. It needs the
-# built program, since the runtime prints a message of its own when a link leads out of the folder.
+# Tries links that are named marks.txt. It needs the built program, since the runtime prints a
+# message of its own when a link leads out of the folder. No case depends on another.
 set -eu
+. "$(dirname "$0")/helpers.sh"
+trap '[ $? = 0 ] || ls -lAR dike' EXIT
 
 followed='plain dotted by_linked_folder by_subfolder'
 refused='absolute out_and_back down_and_up hidden by_outside_folder'
 
-cat > blank <<'END'
-route loop
-point | back | fore | distance | design | corr mm | height | note | remark
-A     | 1.5  |      |          |        |         |        |      |
-A     |      | 1.5  | 50       |        |         |        |      |
-END
-echo "levelbook: marks.txt: this is a link that can't be followed;" \
-  "put a copy of the file in its place" > refusal
+cannot_follow="marks.txt: this is a link that can't be followed; put a copy of the file in its place"
+only_own="only FOLDER's own marks.txt counts; merge the two,"
+in_subfolder="$only_own rename this one, or run the subfolder by itself"
 
-new_dike() {
-  rm -rf dike
-  mkdir -p dike/sub
-  cp blank dike/loop.book
-  echo 'A | 1.2345' > dike/official
+# Starts a case with a dike whose marks have been moved to this path.
+new_dike_with_marks_at() {
+  new_dike 1.2345
+  mkdir -p dike/sub "$(dirname "$1")"
+  mv dike/marks.txt "$1"
   can_be_followed=true
+}
+
+expect_marks_used() {
+  expect_exit 0 "$PROGRAM" dike
+  diff /dev/null err
+  expect_text dike/loop.book '| 1.2345 |'
+  expect_text dike/loop.book '| 2.2345 |'
 }
 
 # link FROM WAY TO makes the name FROM in dike lead to the name TO.
@@ -41,30 +45,61 @@ link() {
   case $3 in missing | marks.txt) can_be_followed=false ;; esac
 }
 
-# The run either uses the marks, or prints just the refusal and changes nothing.
-check() {
-  code=0
-  "$PROGRAM" dike > out 2> err || code=$?
-  if $can_be_followed; then
-    [ "$code" = 0 ] && [ ! -s err ] && grep -qF '| 1.2345 |' dike/loop.book && return
-  else
-    [ "$code" = 2 ] && [ ! -s out ] && cmp -s refusal err && cmp -s blank dike/loop.book && return
-  fi
-  echo "$1: exit code $code: $(cat err)"
-  exit 1
+check_chain() {
+  if $can_be_followed; then expect_marks_used; else expect_refusal "$cannot_follow"; fi
 }
 
+# These are all the chains of one or two steps from marks.txt, with each way to write a link.
 for end in official missing marks.txt; do
   for first in $followed $refused; do
-    new_dike
+    new_dike_with_marks_at dike/official
     link marks.txt "$first" "$end"
-    check "$first to $end"
+    check_chain
 
     for second in $followed $refused; do
-      new_dike
+      new_dike_with_marks_at dike/official
       link marks.txt "$first" hop
       link hop "$second" "$end"
-      check "$first, then $second to $end"
+      check_chain
     done
   done
 done
+
+# A relative link to a visible file in a subfolder is followed.
+new_dike_with_marks_at dike/2026/official.txt
+ln -s 2026/official.txt dike/marks.txt
+expect_marks_used
+
+# A link by a full path isn't, and nor is one to a file that's hidden or outside the folder.
+expect_link_refused() {
+  new_dike_with_marks_at "$1"
+  ln -s "$2" dike/marks.txt
+  expect_refusal "$cannot_follow"
+}
+expect_link_refused dike/2026/official.txt "$PWD/dike/2026/official.txt"
+expect_link_refused elsewhere/marks.txt "$PWD/elsewhere/marks.txt"
+expect_link_refused elsewhere/marks.txt ../elsewhere/marks.txt
+expect_link_refused dike/.attic/marks.txt .attic/marks.txt
+
+# If the way out is through another link, it's still marks.txt that's named.
+new_dike_with_marks_at elsewhere/marks.txt
+ln -s ../elsewhere dike/office
+ln -s office/marks.txt dike/marks.txt
+expect_refusal "$cannot_follow"
+
+# A link named marks.txt in a subfolder is a second list of marks, wherever it leads.
+for target in ../marks.txt gone ../../elsewhere "$PWD/dike/marks.txt"; do
+  new_dike 0.975
+  mkdir -p dike/2026 elsewhere
+  ln -s "$target" dike/2026/marks.txt
+  expect_refusal "2026/marks.txt: $in_subfolder"
+done
+
+# A second list is refused even if the folder's own marks.txt is a link to it.
+new_dike_with_marks_at dike/2026/marks.txt
+ln -s 2026/marks.txt dike/marks.txt
+expect_refusal "2026/marks.txt: $in_subfolder"
+
+new_dike_with_marks_at dike/Marks.TXT
+ln -s Marks.TXT dike/marks.txt
+expect_refusal "Marks.TXT: $only_own or rename this one"
