@@ -4,22 +4,36 @@
 spreads each route's closing error in proportion to distance, follows the new heights into the
 surveys that depend on them, and notes the crest points that are below design height.
 
+A *route* is leveled from one point of known height to another, or back to the same one. At each
+setup, the surveyor reads a staff on the point behind and on the point ahead. A *turning point* is a
+point between the route's ends that's read from both sides, first ahead and then behind, so that it
+carries the height on to the next setup. The *closing error* is the measured height of the route's
+last point less its known height. If that's larger than the route's tolerance allows, the route is
+flagged, and no other survey gets a height from it.
+
     levelbook [--dry-run] [--list] FOLDER
 
 FOLDER holds the official heights, in `marks.txt`, and the field books, which are the files named
 `*.book` in it or below it. When a mark is revised, change its height in `marks.txt` and run the
-command. It updates the books in place. With `--dry-run` (`-n`), it only prints the report. With
-`--list`, it only prints [a list of heights](#a-list-of-heights-for-the-next-section).
+command. It updates the books in place, and leaves their readings and remarks as they are. With
+`--dry-run` (`-n`), it only prints the report. With `--list`, it only prints
+[a list of heights](#a-list-of-heights-for-the-next-section).
+
+**Don't edit the files during a run,** and read [what to watch for](#what-to-watch-for) before you
+rely on the results.
 
 ## Try it
 
-`stet build` writes the program to `tmp/main`. This lowers a mark of the example by 4 mm:
+Run these commands in the project's top folder. They build the program as `tmp/main`, copy the
+example, lower one of its marks by 4 mm and update the copy's books:
 
+    stet build
+    rm -rf tmp/dike
     cp -r example tmp/dike
     sed 's/2.6452/2.6412/' example/marks.txt > tmp/dike/marks.txt
     tmp/main tmp/dike
 
-It prints:
+The last command prints this report:
 
     north.book:2: route crest: error +5.0 mm, limit 6.0 mm; 5 heights changed, by up to -4.0 mm
     north.book:6:   K-1 is 5.0 mm below design height
@@ -43,6 +57,26 @@ A book that can't be saved, such as one that's read-only or open in another prog
 is. The others are still saved, with the heights that they'd have got anyway. The whole report is
 printed, with an `updated` line for just the books that were saved, and standard error names each
 book that still needs its change. A dry run doesn't find out whether a book can be saved.
+
+## What to watch for
+
+- **An edit during a run can be lost.** A book isn't replaced if someone has saved it since it was
+  read, or if a program has it open for writing. But only Linux reports the latter, and only for your
+  own files on a local disk. An edit in the instant before the book is replaced is lost in any case.
+- **A row whose point is named like `# 1` is a remark,** and drops out of its route without a word.
+  A name like `#1`, with no space, is refused.
+- **A book is left out if it's been emptied, or renamed as in `ramp.book.txt`.** Only the report's
+  count of routes shows it, so check that count.
+- **A `marks.txt` that's cut short in its last number isn't noticed.** If `2.6452` has become `2.645`,
+  that's the height that's used. Nor is a `marks.txt` noticed if it's saved during a run, which goes
+  on with the heights that it has read.
+- **A design height that slips into the `height` column is overwritten.** The point then has no design
+  height, so it's never noted as low.
+- **A subfolder that can't be read, such as `lost+found`, stops the run.** So keep the books in a
+  folder of their own, and not at the top of a disk.
+- **A `TP` that `--list` prints becomes an official mark of the next folder.** It then clashes with any
+  turning point `TP` there, and that folder's run is refused. Take the line out of the list, or rename
+  one of the points. Don't end the route there, as the message advises, unless it's the same point.
 
 ## The files
 
@@ -73,16 +107,17 @@ A book has any number of routes, each with a title, this heading, and a row for 
 - `back` and `fore` are the staff readings on that point, `distance` is the way from the point
   before, and `design` is a crest point's design height. All are in meters, with a decimal point.
 - The program fills `corr mm`, `height` and `note`, so leave those empty in a new route. The
-  correction is that of the stretch from the point before. The closing error is the measured height
-  of the last point less its known height.
+  correction is that of the stretch from the point before.
 - The first and last points are official marks, or turning points between the ends of another route.
   They may be the same point. If several routes measured it, name one, as in `CR-2 @ crest`.
+- A turning point may not be on an official mark, which would then have two heights. End the route
+  there and start another, or read the mark as an intermediate sight.
 
 K-1 and K-2 are *intermediate sights*, read from the setup between CR-1 and CR-2:
 
-- A sight has `IS`, one or more spaces and its reading in the `fore` cell. It has no back reading, no
-  distance and no `@`, and isn't a route's first or last row. Any number may stand between two
-  points. The second point's distance and correction are still from the first, so CR-2's are from
+- A sight has `IS` in capitals, one or more spaces and its reading in the `fore` cell. It has no back
+  reading, no distance and no `@`, and isn't a route's first or last row. Any number may stand between
+  two points. The second point's distance and correction are still from the first, so CR-2's are from
   CR-1.
 - Its height is that of the point before the sights, plus that point's back reading, less its own
   reading, plus the whole correction of the stretch. Its own `corr mm` cell is left empty, so that
@@ -90,15 +125,15 @@ K-1 and K-2 are *intermediate sights*, read from the setup between CR-1 and CR-2
   is, and it has no effect on the others.
 - No survey may start or end on a sight, since no closing error checks its reading. So a sight may
   share its name with any point.
-- A sight may be on an official mark, as a check, though a turning point may not. It gets its
-  measured height, a `check` note and a line in the report, as in example/ramp.book. The official
-  height still holds everywhere else, and a check never flags a route or changes the exit code.
+- A sight may be on an official mark, as a check. It gets its measured height, a `check` note and a
+  line in the report, as in example/ramp.book. The official height still holds everywhere else, and a
+  check never flags a route or changes the exit code.
 
 | Note | Meaning |
 |-|-|
 | `LOW by 31.8 mm` | The height in this row is that far below the design height. |
 | `check +1.2 mm` | This sight is on an official mark. That's the height in its row less today's official height. |
-| `OUT OF TOLERANCE` | The route's closing error is too large. Don't rely on these heights. No other survey gets them. |
+| `OUT OF TOLERANCE` | The route's closing error is too large. It still gets new heights and notes, but don't rely on them. No other survey gets them. |
 | `NOT UPDATED` | The route depends on one that's outside tolerance, directly or through others. Its numbers are the old ones. |
 | `OUT OF TOLERANCE and NOT UPDATED` | The same, and the route was outside tolerance itself when it got those numbers. Don't rely on them. |
 
@@ -140,6 +175,9 @@ A shell's `> next/marks.txt` empties that file even if the run is refused, and d
 that it had. To keep those, print the list to another file first.
 
 ## What's proved, checked and tested
+
+What's proved holds for every input, and what's tested has only been tried on some. `stet prove`
+checks the proofs, and `stet test --scripts` runs the tests.
 
 The proofs run from the bytes that are read to the bytes that are saved. Finding the files is only
 tested, and so is all that's printed, including the list. Apart from *Refusing*, the proofs cover a
@@ -190,33 +228,29 @@ run that doesn't refuse its input or panic. To read them, start at `plan` in src
   If it exits with 0, no route is flagged.
 - *Refusing.* A run that's refused, with exit code 2, has saved no book.
 
-**Also checked on every save,** by separate code: nothing changes but those three cells. It's proved
-that the check permits just that, and that whatever is saved meets it.
+**Also checked on every save:** Separate code makes sure that nothing changes but those three cells.
+It's proved that the check permits just that, and that whatever is saved meets it.
 
 **Only tested:**
-- Reading the command line, searching every subfolder, opening the books and `marks.txt`, following
-  or refusing links, and replacing a file safely. Kills, power cuts, failing disks and two runs at
-  once are simulated.
-- That correct files are accepted, including those that the program wrote. The proofs would still
-  hold if it refused them.
-- That a number in any other spelling, such as `1.523`, `50` or `+.5`, is read at its value. That's
-  most of the numbers in a real book, and the other proofs take them as the program read them.
-- That a row with too few bars, or a point named `#3`, is refused and not passed over.
-- The other mistakes that are refused, such as a wrong heading, a turning point on an official mark,
-  a sight with a distance or an unseen character in a name.
-- That a refusal names each file's first mistake, and a stray line in place of the rows around it.
-- That changing a sight changes no other row in any book, over a whole run. The proofs cover one
-  route at a time.
-- Which way a tie is rounded, the heading's three cells, and how the columns line up.
-- That `--list` prints each chosen point once, in order, with its name, height and place. That
-  another folder accepts those lines as its marks, and that `--list` refuses just what a dry run does.
-- The report, including its `updated` lines, and the messages. That a book whose save fails is left as
-  it was. Which of the exit codes 1, 2 and 3 is given when no save has failed.
+- The command line is read, every subfolder is searched, the books and `marks.txt` are opened, and
+  links are followed or refused, all as described above.
+- Each book is replaced in one step, but not all books together. After a crash some may be old and
+  some new, and the next run finishes the work. The tests simulate kills, power cuts, failing disks,
+  an edit during a run and two runs at once.
+- Correct files are accepted, including those that the program wrote. The proofs would still hold if
+  it refused them.
+- A number in any other spelling, such as `1.523`, `50` or `+.5`, is read at its value. That's most of
+  the numbers in a real book, and the other proofs take them as the program read them.
+- A row with too few bars, or a point named `#3`, is refused and not passed over.
+- The other mistakes are refused too, such as a wrong heading, a turning point on an official mark, a
+  sight with a distance or an unseen character in a name.
+- A refusal names each file's first mistake, and a stray line in place of the rows around it.
+- Changing a sight changes no other row in any book, over a whole run. The proofs cover one route at a
+  time.
+- A tie is rounded to the even tenth, the heading keeps its words, and the three columns line up.
+- `--list` prints each chosen point once, in order, with its name, height and place. Another folder
+  accepts those lines as its marks, and `--list` refuses just what a dry run does.
+- The report, including its `updated` lines, and the messages are right. A book whose save fails is
+  left as it was. When no save has failed, the right one of the exit codes 1, 2 and 3 is given.
 
 Whole runs are also compared with a plain model, on generated networks.
-
-Each book is replaced in one step, but not all books together: after a crash some may be old and
-some new, and the next run finishes the work. A book isn't replaced if someone has saved it since it
-was read, or if a program has it open for writing ("it's busy").
-Only Linux reports the latter, and only for your own files on a local disk. An edit that begins in
-the instant before the book is replaced can still be lost, so don't edit during a run.
