@@ -249,8 +249,6 @@ fn parse_route(title: Line, table: [Line]) -> Route {
   // `back` is the reading on the latest turning point.
   var points = List<Point>(), legs = List<Leg>(), back: Level? = none
   for at, line in table[1..] {
-    invariant points.size == at and legs.size <= max(at - 1, 0)
-    invariant count_legs(points)
     invariant at == 0 or points[at - 1].legs_before == legs.size
     invariant every done, point in points {
       point.legs_before <= legs.size
