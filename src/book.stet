@@ -246,7 +246,7 @@ fn parse_route(title: Line, table: [Line]) -> Route {
 
   check_heading(heading)
 
-  // `back` is the reading on the latest turning point.
+  // `back` is the reading on the latest point that isn't a sight.
   var points = List<Point>(), legs = List<Leg>(), back: Level? = none
   for at, line in table[1..] {
     invariant at == 0 or points[at - 1].legs_before == legs.size
